@@ -1,0 +1,33 @@
+import ./chains { critical_chain }
+import ./samples { Sketch, operations, small_order }
+
+fn with_cut(service: Service, cut: Percent) -> Int {
+  replayed_duration(small_order(), Speedup { service, cut })
+}
+
+test "a speedup saves time only until another parallel call is the slowest" {
+  // Pricing does 50 ticks of work, and ends 20 ticks after Shipping.
+  expect with_cut(:pricing, 0) == 130
+  expect with_cut(:pricing, 20) == 120
+  expect with_cut(:pricing, 40) == 110
+  expect with_cut(:pricing, 100) == 110
+}
+
+test "the chain moves to the call that has become the slowest" {
+  faster = replay(small_order(), Speedup { service: :pricing, cut: 50 })
+  expect critical_chain(faster).map(piece => piece.service) == [:checkout, :shipping, :checkout]
+}
+
+test "a service that nobody waits for saves nothing" {
+  expect with_cut(:shipping, 100) == 130
+  expect with_cut(:email, 100) == 130
+}
+
+test "a speedup leaves alone the other services that it calls" {
+  expect with_cut(:checkout, 100) == 100
+}
+
+test "a cut of nothing replays the same trace" (sketch: Sketch) {
+  service = operations[sketch.kind].service
+  expect replay(sketch.call(), Speedup { service, cut: 0 }) == sketch.call()
+}

@@ -1,0 +1,75 @@
+// What a speedup can and can't save, proved for every trace. Nothing here runs.
+import ./chains { waited_for, waited_for_in_step }
+import ./replays { Speedup, call_time, step_time }
+import ./services { Service }
+import ./traces { Call, Step, slowest }
+
+// However fast a service gets, a wait lasts as long as any parallel call that wasn't waiting for
+// it.
+pub proof fn stops_at_the_next_slowest(
+  calls: List<Call>,
+  other: Call,
+  owner: Service,
+  speedup: Speedup,
+) {
+  require calls.has(other) and waited_for(other, speedup.service) == 0
+  claim step_time(:wait(calls), owner, speedup) >= other.duration
+
+  saves_at_most_its_share(other, speedup)
+}
+
+// Nobody is promised more than their cut of the time that the request waited for them. So a service
+// that isn't on the critical chain saves nothing.
+pub proof fn saves_at_most_its_share(call: Call, speedup: Speedup) {
+  claim (call.duration - call_time(call, speedup)) * 100
+    <= waited_for(call, speedup.service) * speedup.cut
+
+  owner = call.operation.service
+  prove every step in call.steps {
+    (step.duration() - step_time(step, owner, speedup)) * 100
+      <= waited_for_in_step(step, owner, speedup.service) * speedup.cut
+  } by {
+    if step is :wait(calls) and slowest(calls) is some(at) {
+      saves_at_most_its_share(calls[at], speedup)
+    }
+  }
+
+  // What's true of each step is true of the first few together.
+  prove every count in 0..=call.steps.size {
+    steps = call.steps[..count]
+    saved = steps.sum(step => step.duration()) - steps.sum(step => step_time(step, owner, speedup))
+    saved * 100 <= steps.sum(step => waited_for_in_step(step, owner, speedup.service)) * speedup.cut
+  }
+}
+
+// A speedup never makes a request slower.
+pub proof fn never_slower(call: Call, speedup: Speedup) {
+  claim call_time(call, speedup) <= call.duration
+
+  prove every step in call.steps {
+    step_time(step, call.operation.service, speedup) <= step.duration()
+  } by {
+    if step is :wait(calls) {
+      prove every child in calls { call_time(child, speedup) <= child.duration } by {
+        never_slower(child, speedup)
+      }
+    }
+  }
+}
+
+// A deeper cut never saves less.
+pub proof fn deeper_is_no_worse(call: Call, light: Speedup, deep: Speedup) {
+  require light.service == deep.service and light.cut <= deep.cut
+  claim call_time(call, deep) <= call_time(call, light)
+
+  owner = call.operation.service
+  prove every step in call.steps {
+    step_time(step, owner, deep) <= step_time(step, owner, light)
+  } by {
+    if step is :wait(calls) {
+      prove every child in calls { call_time(child, deep) <= call_time(child, light) } by {
+        deeper_is_no_worse(child, light, deep)
+      }
+    }
+  }
+}
