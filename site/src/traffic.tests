@@ -1,0 +1,23 @@
+fn mean_ms(requests: [Request], release: Release) -> Int {
+  own = requests.filter(request => request.release == release)
+  own.sum(request => request.trace.duration) / own.size / ticks_per_ms
+}
+
+test "a seed always invents the same requests, and another seed doesn't" {
+  expect invent(1, per_release: 3) == invent(1, per_release: 3)
+  expect invent(1, per_release: 3) != invent(2, per_release: 3)
+}
+
+test "each release has its share of the requests, numbered from 1" (seed: Int) {
+  requests = invent(seed, per_release: 2)
+  expect requests.map(request => request.number) == [1, 2, 3, 4, 5, 6, 7, 8, 9, 10]
+  expect requests.map(request => Int(request.release)) == [0, 0, 1, 1, 2, 2, 3, 3, 4, 4]
+}
+
+test "the faster recommender changes little, two releases are slower and the last is faster" {
+  requests = invent(each(1, 2, 3))
+  expect (mean_ms(requests, :quick_recommender) - mean_ms(requests, :baseline)).abs() < 15
+  expect mean_ms(requests, :serial_locks) > mean_ms(requests, :quick_recommender) + 15
+  expect mean_ms(requests, :big_fraud_model) > mean_ms(requests, :serial_locks) + 15
+  expect mean_ms(requests, :cached_rates) < mean_ms(requests, :big_fraud_model)
+}
