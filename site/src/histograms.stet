@@ -1,0 +1,42 @@
+// Sorts durations into the histogram's bars, and sums them up.
+import ./traces { Ticks, ticks_per_ms }
+
+pub const bar_count = 100
+pub const bar_ms = 10
+pub const bar_width = bar_ms * ticks_per_ms
+
+pub type Bar = Int where 0 <= it < bar_count
+
+// The last bar takes everything that's too slow for the others.
+pub fn bar_of(duration: Ticks) -> Bar { min(duration / bar_width, bar_count - 1) }
+
+pub fn bar_heights(durations: [Ticks]) -> List<Int> {
+  claim result.size == bar_count and result.sum() == durations.size
+  claim every bar in 0..bar_count { result[bar] == durations.count(time => bar_of(time) == bar) }
+
+  var heights = List.filled(bar_count, 0)
+  for duration in durations { heights[bar_of(duration)] += 1 }
+  heights
+}
+
+pub data Summary { mean: Int, median: Int, p95: Int }
+
+pub fn summarize(durations: [Ticks]) -> Summary? {
+  if durations.is_empty() { return none }
+  sorted = durations.sorted()
+  Summary {
+    mean: average(durations.sum(time => Int(time)), durations.size),
+    median: percentile(sorted, 50),
+    p95: percentile(sorted, 95),
+  }
+}
+
+// This goes by the nearest rank, so the answer is the duration of a real request.
+fn percentile(sorted: [Ticks], percent: Int) -> Ticks {
+  sorted[(sorted.size * percent).ceil_div(100) - 1]
+}
+
+// Rounds to the nearest whole number. The average of nothing is 0.
+pub fn average(total: Int, count: Int) -> Int {
+  if count == 0 { 0 } else { (2 * total + count).floor_div(2 * count) }
+}

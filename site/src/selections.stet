@@ -1,0 +1,35 @@
+// Which requests the dashboard is about.
+import ./histograms { Bar, bar_count, bar_of, bar_width }
+import ./releases { Release }
+import ./traffic { Request }
+
+pub type Edge = Int where 0 <= it <= bar_count
+
+// The histogram's bars from `low` up to, but not including, `high`.
+pub data Brush { low: Edge, high: Edge } where low <= high
+
+pub const everything = Brush { low: 0, high: bar_count }
+
+// A drag covers the bars at both of its ends, whichever way it goes.
+pub fn Brush.across(from: Bar, to: Bar) -> Brush {
+  claim every bar: Bar { result.has(bar) == (from <= bar <= to or to <= bar <= from) }
+
+  Brush { low: min(from, to), high: max(from, to) + 1 }
+}
+
+pub fn Brush.has(self, bar: Int) -> Bool { @low <= bar < @high }
+
+// With no release, that's all of the requests.
+pub fn in_release(requests: [Request], release: Release?) -> List<Request> {
+  requests.filter(request => release is none or release == request.release)
+}
+
+pub fn under_brush(requests: [Request], brush: Brush) -> List<Request> {
+  // Nothing is picked from outside the range that the page names.
+  claim every request in result {
+    request.trace.duration >= brush.low * bar_width
+      and (brush.high == bar_count or request.trace.duration < brush.high * bar_width)
+  }
+
+  requests.filter(request => brush.has(bar_of(request.trace.duration)))
+}
