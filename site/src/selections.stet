@@ -1,7 +1,7 @@
 // Which requests the dashboard is about.
 import ./histograms { Bar, bar_count, bar_of, bar_width }
 import ./releases { Release }
-import ./traffic { Request }
+import ./requests { Request }
 
 pub type Edge = Int where 0 <= it <= bar_count
 

@@ -1,16 +1,16 @@
 import ./samples { leaf }
 
-fn requests() -> List<Request> {
+fn four_requests() -> List<Request> {
   [
-    Request { number: 1, release: :baseline, trace: Frozen.of(leaf(:place_order, 199)) },
-    Request { number: 2, release: :cached_rates, trace: Frozen.of(leaf(:place_order, 200)) },
-    Request { number: 3, release: :baseline, trace: Frozen.of(leaf(:place_order, 400)) },
-    Request { number: 4, release: :baseline, trace: Frozen.of(leaf(:place_order, 90_000)) },
+    Request(1, :baseline, leaf(:place_order, 199)),
+    Request(2, :cached_rates, leaf(:place_order, 200)),
+    Request(3, :baseline, leaf(:place_order, 400)),
+    Request(4, :baseline, leaf(:place_order, 90_000)),
   ]
 }
 
 fn brushed(brush: Brush) -> List<Int> {
-  under_brush(requests(), brush).map(request => request.number)
+  under_brush(four_requests(), brush).map(request => request.number)
 }
 
 test "a brush picks the requests in its bars" {
@@ -21,6 +21,6 @@ test "a brush picks the requests in its bars" {
 }
 
 test "a release picks its own requests" {
-  expect in_release(requests(), Release.baseline).map(request => request.number) == [1, 3, 4]
-  expect in_release(requests(), none) == requests()
+  expect in_release(four_requests(), Release.baseline).map(request => request.number) == [1, 3, 4]
+  expect in_release(four_requests(), none) == four_requests()
 }

@@ -1,12 +1,11 @@
 // Invents the requests that a shop's checkout might have served. Times here are in milliseconds.
 import random
 import ./releases { Release }
+import ./requests { Request }
 import ./services { Operation }
 import ./traces { Call, Step, ticks_per_ms }
 
 pub const requests_per_release = 400
-
-pub data Request { key number: Int, release: Release, trace: Frozen<Call> }
 
 // The same seed always gives the same requests.
 pub fn invent(seed: Int, per_release: Size = requests_per_release) -> List<Request> {
@@ -15,7 +14,7 @@ pub fn invent(seed: Int, per_release: Size = requests_per_release) -> List<Reque
     for _ in 0..per_release {
       number = requests.size + 1
       var visit = Visit(random.stream(seed, number), release)
-      requests.push(Request { number, release, trace: Frozen.of(visit.place_order()) })
+      requests.push(Request(number, release, visit.place_order()))
     }
   }
 

@@ -1,0 +1,96 @@
+// Adds up where the time of some requests went, service by service.
+import ./chains { critical_chain, waited_for, time_in }
+import ./replays { Speedup, replayed_duration }
+import ./services { Service }
+import ./traces { Call }
+
+const service_count = Service.all.size
+
+// Each list has a total for each service. `waited` is its time on critical chains, `busy` is all
+// of its work, and `gain` is what would be saved if its work took no time at all.
+pub type Profile {
+  pub readonly requests: Int,
+  pub readonly duration: Int,
+  waited: List<Int>,
+  busy: List<Int>,
+  gain: List<Int>,
+}
+  claim @waited.size == service_count
+    and @busy.size == service_count
+    and @gain.size == service_count
+  // All of the requests' time is put down to some service, and none of it twice.
+  claim @waited.sum() == @duration
+
+pub fn Profile.empty() -> Profile {
+  Profile { requests: 0, duration: 0, waited: zeros(), busy: zeros(), gain: zeros() }
+}
+
+pub fn Profile.new(trace: Call) -> Profile {
+  claim result.requests == 1 and result.duration == trace.duration
+  claim every service: Service { result.waited_on(service) == waited_for(trace, service) }
+
+  var busy = zeros()
+  add_work(edit busy, trace)
+  gain = Service.all.map(
+    service => trace.duration - replayed_duration(trace, Speedup { service, cut: 100 })
+  )
+  Profile { requests: 1, duration: trace.duration, waited: waits(trace), busy, gain }
+}
+
+pub fn Profile.plus(self, other: Profile) -> Profile {
+  claim result.duration == @duration + other.duration
+  claim every service: Service {
+    result.waited_on(service) == @waited_on(service) + other.waited_on(service)
+  }
+
+  Profile {
+    requests: @requests + other.requests,
+    duration: @duration + other.duration,
+    waited: add_each(@waited, other.waited),
+    busy: add_each(@busy, other.busy),
+    gain: add_each(@gain, other.gain),
+  }
+}
+
+pub fn Profile.waited_on(self, service: Service) -> Int { @waited[Int(service)] }
+pub fn Profile.work_of(self, service: Service) -> Int { @busy[Int(service)] }
+pub fn Profile.best_gain(self, service: Service) -> Int { @gain[Int(service)] }
+
+// Returns each service's time on the trace's critical chain.
+pub fn waits(trace: Call) -> List<Int> {
+  claim result.size == service_count and result.sum() == trace.duration
+  claim every service: Service { result[Int(service)] == waited_for(trace, service) }
+
+  chain = critical_chain(trace)
+  var totals = zeros()
+  for at, piece in chain {
+    invariant totals.sum() == chain[..at].sum(done => done.duration())
+    invariant every service: Service { totals[Int(service)] == time_in(chain[..at], service) }
+
+    totals[Int(piece.service)] += piece.duration()
+  }
+
+  totals
+}
+
+fn add_work(edit totals: List<Int>, call: Call) {
+  claim totals.size == old totals.size
+
+  for step in call.steps {
+    match step {
+      :work(time) => totals[Int(call.operation.service)] += time
+      :wait(calls) => for child in calls { add_work(edit totals, child) }
+      :send(child) => add_work(edit totals, child)
+    }
+  }
+}
+
+fn add_each(left: [Int], right: [Int]) -> List<Int> {
+  require left.size == right.size
+  claim result.size == left.size and result.sum() == left.sum() + right.sum()
+  claim every i in 0..left.size { result[i] == left[i] + right[i] }
+
+  List.filled_by(left.size, i => left[i] + right[i])
+}
+
+fn zeros() -> List<Int> { List.filled(service_count, 0) }

@@ -1,0 +1,34 @@
+// A request is a trace, with what the dashboard needs to know about it.
+import ./profiles { Profile }
+import ./releases { Release }
+import ./traces { Call }
+
+// The profile is worked out once, so that a brush only has to add profiles up. Both it and the
+// trace are frozen, so that a selection shares them.
+pub type Request {
+  pub readonly number: Int,
+  pub readonly release: Release,
+  pub readonly trace: Frozen<Call>,
+  profile: Frozen<Profile>,
+}
+  claim @profile.requests == 1 and @profile.duration == @trace.duration
+
+pub fn Request.new(number: Int, release: Release, take trace: Call) -> Request {
+  profile = Frozen.of(Profile(trace))
+  Request { number, release, trace: Frozen.of(trace), profile }
+}
+
+pub fn profile_of(requests: [Request]) -> Profile {
+  claim result.requests == requests.size
+  claim result.duration == requests.sum(request => request.trace.duration)
+
+  var total = Profile.empty()
+  for at, request in requests {
+    invariant total.requests == at
+      and total.duration == requests[..at].sum(done => done.trace.duration)
+
+    total = total.plus(request.profile)
+  }
+
+  total
+}
