@@ -1,4 +1,5 @@
 // A request is a trace, with what the dashboard needs to know about it.
+import ./merging { Node }
 import ./profiles { Profile }
 import ./releases { Release }
 import ./traces { Call }
@@ -31,4 +32,17 @@ pub fn profile_of(requests: [Request]) -> Profile {
   }
 
   total
+}
+
+pub fn merged_tree(requests: [Request]) -> Node {
+  claim result.waited == requests.sum(request => request.trace.duration)
+
+  var root = Node(:place_order)
+  for at, request in requests {
+    invariant root.waited == requests[..at].sum(done => done.trace.duration)
+
+    root.add(request.trace)
+  }
+
+  root
 }
