@@ -1,5 +1,5 @@
 // Which requests the dashboard is about.
-import ./histograms { Bar, bar_count, bar_of, bar_width }
+import ./histograms { Bar, bar_count, bar_ms, bar_of, bar_width }
 import ./releases { Release }
 import ./requests { Request }
 
@@ -18,6 +18,20 @@ pub fn Brush.across(from: Bar, to: Bar) -> Brush {
 }
 
 pub fn Brush.has(self, bar: Int) -> Bool { @low <= bar < @high }
+
+// A drag that begins on a brush slides it along, and any other draws a new one.
+pub fn Brush.dragged(self, from: Bar, to: Bar) -> Brush {
+  if self == everything or not @has(from) { return Brush.across(from, to) }
+  distance = (to - from).clamp(-@low, bar_count - @high)
+  Brush { low: @low + distance, high: @high + distance }
+}
+
+pub fn Brush.words(self) -> Text {
+  if self == everything { return "any duration" }
+  if @low == @high { return "an empty range" }
+  if @high == bar_count { return "{@low * bar_ms} ms or more" }
+  "{@low * bar_ms} to {@high * bar_ms} ms"
+}
 
 // With no release, that's all of the requests.
 pub fn in_release(requests: [Request], release: Release?) -> List<Request> {

@@ -24,3 +24,11 @@ test "a release picks its own requests" {
   expect in_release(four_requests(), Release.baseline).map(request => request.number) == [1, 3, 4]
   expect in_release(four_requests(), none) == four_requests()
 }
+
+test "a brush keeps its width as it slides, and stops at the ends" {
+  brush = Brush { low: 10, high: 30 }
+  expect brush.dragged(15, 20) == Brush { low: 15, high: 35 }
+  expect brush.dragged(29, 0) == Brush { low: 0, high: 20 }
+  expect brush.dragged(10, 99) == Brush { low: 80, high: 100 }
+  expect brush.dragged(30, 40) == Brush { low: 30, high: 41 }
+}

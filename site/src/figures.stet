@@ -1,0 +1,15 @@
+// How the page writes its numbers.
+import ./traces { ticks_per_ms }
+
+pub fn ms(ticks: Int) -> Text {
+  sign = if ticks < 0 { "−" } else { "" }
+  "{sign}{(ticks.abs() / ticks_per_ms).with_commas()}.{ticks.abs() % ticks_per_ms} ms"
+}
+
+// Returns a part's share of a whole in percent, which is how the charts place things.
+pub fn share(part: Int, whole: Int) -> F64 {
+  if whole == 0 { 0.0 } else { 100.0 * F64(part) / F64(whole) }
+}
+
+expect ms(12_345) == "1,234.5 ms" and ms(-7) == "−0.7 ms" and ms(0) == "0.0 ms"
+expect share(1, 4) == 25.0 and share(0, 0) == 0.0

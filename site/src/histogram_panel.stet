@@ -1,0 +1,170 @@
+// The duration histogram, and the ways to brush it.
+import widgets/range_slider
+import ./dashboard
+import ./figures { ms, share }
+import ./histograms { Bar, bar_count, bar_heights, bar_ms, bar_of, summarize }
+import ./selections { Brush, everything }
+
+// `before` is the brush that the drag began with, which comes back if it's interrupted.
+data Drag { pointer: Int, from: Bar, before: Brush, has_moved: Bool = false }
+
+var drag: Drag? = none
+
+live released_durations = dashboard.released.map(request => request.trace.duration)
+
+fn bar_under(event: PointerEvent) -> Bar {
+  (event.x / event.width * F64(bar_count)).floor().to_int_clamped(0, bar_count - 1)
+}
+
+fn begin_drag(event: PointerEvent) {
+  if event.button != 0 { return }
+  @drag = Drag { pointer: event.id, from: bar_under(event), before: dashboard.brush }
+}
+
+fn continue_drag(event: PointerEvent) {
+  held = @drag else return
+  bar = bar_under(event)
+  if held.pointer != event.id or (bar == held.from and not held.has_moved) { return }
+  dashboard.set_brush(held.before.dragged(held.from, bar))
+  @drag = Drag { ..held, has_moved: true }
+}
+
+// A click outside the brush clears it.
+fn end_drag(event: PointerEvent) {
+  held = @drag else return
+  if held.pointer != event.id { return }
+  if not held.has_moved and not held.before.has(held.from) { dashboard.set_brush(everything) }
+  @drag = none
+}
+
+pub fn cancel_drag() {
+  if @drag is some(held) { dashboard.set_brush(held.before) }
+  @drag = none
+}
+
+// The tail begins at the bar that has the 95th percentile.
+fn brush_slow_tail() {
+  summary = summarize(@released_durations) else return
+  dashboard.set_brush(Brush.across(bar_of(summary.p95), bar_count - 1))
+}
+
+pub view HistogramPanel() {
+  <section class="panel" aria-label="Request durations">
+    <header>
+      <hgroup>
+        <h2>"How long checkout took"</h2>
+        <p id="selection">
+          "{dashboard.selected.size.with_commas()} of {dashboard.released.size.with_commas()} "
+          "requests, {dashboard.brush.words()}"
+        </p>
+      </hgroup>
+      <div class="row">
+        <button class="small" on.click={brush_slow_tail()}>"Slow tail"</button>
+        <button
+          class="small"
+          disabled={dashboard.brush == everything}
+          on.click={dashboard.set_brush(everything)}
+        >
+          "Clear brush"
+        </button>
+      </div>
+    </header>
+    <div class="histogram-body">
+      <div><Plot/><Axis/><Thumbs/></div>
+      <Percentiles/>
+    </div>
+  </section>
+}
+
+view Plot() {
+  live heights = bar_heights(@released_durations)
+  live tallest = @heights.max() else 0
+
+  <div
+    class="plot"
+    on.pointerdown={begin_drag(event)}
+    on.pointermove={continue_drag(event)}
+    on.pointerup={end_drag(event)}
+    on.pointercancel={cancel_drag()}
+  >
+    <span class="peak">{@tallest.with_noun("request", "requests")}</span>
+    if dashboard.brush == everything {
+      <span class="invitation">"Drag across the bars to select requests"</span>
+    } else {
+      <div
+        class="brush"
+        style.left="{share(dashboard.brush.low, bar_count)}%"
+        style.width="{share(dashboard.brush.high - dashboard.brush.low, bar_count)}%"
+      ></div>
+    }
+    <svg
+      viewBox="0 0 {bar_count} {@tallest}"
+      preserveAspectRatio="none"
+      role="img"
+      aria-label="Histogram of durations"
+    >
+      for bar, height in @heights key bar {
+        <rect
+          class="recorded"
+          class.picked={dashboard.brush.has(bar)}
+          x={bar}
+          y={@tallest - height}
+          width="0.86"
+          height={height}
+        />
+      }
+    </svg>
+  </div>
+}
+
+view Axis() {
+  <div class="axis" aria-hidden="true">
+    for bar in 0..bar_count by 20 {
+      <span style.left="{share(bar, bar_count)}%">"{bar * bar_ms}"</span>
+    }
+    <span class="last">"{(bar_count - 1) * bar_ms}+ ms"</span>
+  </div>
+}
+
+// The same brush, for people who use the keyboard.
+view Thumbs() {
+  var range = range_slider.Range { low: 0, high: bar_count * bar_ms }
+
+  task follow_brush {
+    restart on dashboard.brush
+
+    @range = range_slider.Range {
+      low: dashboard.brush.low * bar_ms,
+      high: dashboard.brush.high * bar_ms,
+    }
+  }
+
+  <range_slider.Slider
+    aria-label="Selected durations"
+    low_label="Shortest duration in ms"
+    high_label="Longest duration in ms"
+    max={bar_count * bar_ms}
+    step={bar_ms}
+    value={edit @range}
+    on.input={dashboard.set_brush(Brush { low: @range.low / bar_ms, high: @range.high / bar_ms })}
+  />
+}
+
+view Percentiles() {
+  live summary = summarize(dashboard.durations)
+
+  <dl class="percentiles">
+    <Percentile label="Median" recorded={@summary?.median}/>
+    <Percentile label="Average" recorded={@summary?.mean}/>
+    <Percentile label="95th percentile" recorded={@summary?.p95}/>
+  </dl>
+}
+
+view Percentile(label: Str, recorded: Int?) {
+  <div>
+    <dt>{label}</dt>
+    <dd>
+      if recorded is some(time) { {ms(time)} } else { "–" }
+    </dd>
+  </div>
+}

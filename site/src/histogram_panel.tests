@@ -1,0 +1,84 @@
+import test_tabs { BrowserTab, css, open_tab }
+import ./traffic
+
+with test_tabs
+
+const plot = ".plot"
+
+fn selection(tab: BrowserTab) -> Text { tab.texts(css("#selection"))[0] }
+
+fn point_at_bar(tab: BrowserTab, bar: Int) {
+  width = tab.bounding_box(css(plot)).width
+  tab.point_at(css(plot), width * (F64(bar) + 0.5) / 100.0, 40.0)
+}
+
+fn hold_and_move(tab: BrowserTab, from: Int, to: Int) {
+  point_at_bar(tab, from)
+  tab.pointer_down()
+  point_at_bar(tab, to)
+}
+
+test "the bars and the percentiles are those of the brushed requests" {
+  tab = open_tab("/")
+  tab.type("Shortest duration in ms", "400")
+  tab.type("Longest duration in ms", "500")
+  all = traffic.invent(1).map(request => Int(request.trace.duration))
+  times = all.filter(time => 4000 <= time < 5000).sorted()
+
+  expect selection(tab) == "{times.size.with_commas()} of 2,000 requests, 400 to 500 ms"
+  expect tab.texts(css(".percentiles dd")) == [
+    ms(times[(times.size - 1) / 2]),
+    ms((times.sum() + times.size / 2) / times.size),
+    ms(times[times.size - times.size / 20 - 1]),
+  ]
+  expect tab.count(css(".recorded.picked")) == 10
+  expect tab.attribute(css(".picked[x='40']"), "height") == "{all.count(time => time / 100 == 40)}"
+  expect tab.attribute(css(".recorded[x='99']"), "height") == "{all.count(time => time >= 9900)}"
+}
+
+test "a drag brushes either way, a second slides the brush, and a click outside clears it" {
+  tab = open_tab("/")
+  hold_and_move(tab, 59, 40)
+  tab.pointer_up()
+  expect selection(tab).ends_with(", 400 to 600 ms")
+  expect tab.value("Longest duration in ms") == "600"
+
+  hold_and_move(tab, 45, 95)
+  tab.pointer_up()
+  point_at_bar(tab, 10)
+  expect selection(tab).ends_with(", 800 ms or more")
+
+  tab.pointer_down()
+  tab.pointer_up()
+  expect selection(tab) == "2,000 of 2,000 requests, any duration"
+}
+
+test "Escape during a drag brings back the brush from before it" {
+  tab = open_tab("/")
+  tab.click("Slow tail")
+  before = selection(tab)
+  hold_and_move(tab, 10, 30)
+  expect selection(tab).ends_with(", 100 to 310 ms")
+  tab.press("escape")
+  point_at_bar(tab, 35)
+  tab.pointer_up()
+  expect selection(tab) == before
+}
+
+test "a touch that turns into a scroll leaves no brush" {
+  tab = open_tab("/")
+  tab.finger_down(css(plot), 100.0, 40.0)
+  tab.finger_move(css(plot), 200.0, 40.0)
+  expect tab.is_enabled("Clear brush")
+  tab.cancel_touch()
+  expect tab.is_disabled("Clear brush")
+}
+
+test "the slow tail begins at the bar with the 95th percentile" {
+  tab = open_tab("/")
+  tab.click("Slow tail")
+  p95 = traffic.invent(1).map(request => request.trace.duration).sorted()[1899]
+  expect selection(tab).ends_with(", {p95 / 100 * 10} ms or more")
+  tab.click("Clear brush")
+  expect selection(tab) == "2,000 of 2,000 requests, any duration"
+}
