@@ -35,3 +35,44 @@ hgroup p { margin: 0; font-size: .8125rem; color: var(--muted-foreground) }
   border-radius: .75rem;
   background: var(--card);
 }
+
+.pair { display: grid; grid-template-columns: repeat(auto-fit, minmax(min(100%, 27rem), 1fr)); gap: .75rem }
+
+.service-checkout { --service: light-dark(#525c70, #a3adc2) }
+.service-cart { --service: light-dark(#9a6a3d, #c79a6e) }
+.service-pricing { --service: light-dark(#d9a000, #f2c53d) }
+.service-promotions { --service: light-dark(#e0529c, #f583be) }
+.service-inventory { --service: light-dark(#78a316, #a5d13f) }
+.service-shipping { --service: light-dark(#ee6f1e, #ff9552) }
+.service-recommender { --service: light-dark(#9552e0, #b98af5) }
+.service-fraud { --service: light-dark(#cf2f3c, #f56670) }
+.service-payments { --service: light-dark(#2471e0, #5b9dff) }
+.service-orders { --service: light-dark(#257a3e, #4fb86d) }
+.service-email { --service: light-dark(#9a8fb8, #8f86ab) }
+.service-database { --service: light-dark(#0da3b0, #35cbd6) }
+
+.service-name { font-weight: 600; white-space: nowrap }
+.service-name::before {
+  content: "";
+  display: inline-block;
+  width: .62em;
+  height: .62em;
+  margin-right: .4em;
+  border-radius: 2px;
+  background: var(--service);
+}
+
+/* In every chart, solid time held up a request and pale time didn't. */
+.track { position: relative; display: block; height: 12px }
+.bar {
+  position: absolute;
+  inset-block: 0;
+  left: 0;
+  border-radius: 2px;
+  background: var(--service);
+}
+.bar.pale { opacity: .25 }
+
+@media (prefers-reduced-motion: no-preference) {
+  .bar { transition: left .18s, width .18s, opacity .18s }
+}

@@ -1,5 +1,6 @@
 import site
 import ./histogram_panel { HistogramPanel, cancel_drag }
+import ./ranking_panel { RankingPanel }
 
 const config = site.Config { base: "./" }
 
@@ -15,6 +16,7 @@ view Page() {
     </header>
     <div class="overview">
       <HistogramPanel/>
+      <div class="pair"><RankingPanel/></div>
     </div>
   </main>
 }

@@ -1,0 +1,55 @@
+// The services, in order of how long the selected requests waited for them.
+import extra/data_table
+import ./dashboard
+import ./figures { ms, share }
+import ./rankings { Rank }
+import ./service_name { ServiceName }
+
+live most_work = dashboard.ranks.map(row => row.work).max() else 0
+
+pub view RankingPanel() {
+  live columns = [
+    data_table.column("service", "Service", sortable: false),
+    data_table.column("waited", "Waited"),
+    data_table.column("work", "Work"),
+    data_table.column("gain", "Can save"),
+  ]
+  live table =
+    data_table.table(dashboard.ranks, row => row.service.name, @columns, default_sort: "-waited")
+
+  <section class="panel" aria-label="Service ranking">
+    <hgroup>
+      <h2>"Who it waits for"</h2>
+      <p>
+        "Averages per request. A pale bar is all of a service's work, and the solid part is what checkout waited for. “Can save” is the gain if that service took no time at all."
+      </p>
+    </hgroup>
+    <data_table.Table
+      table={@table}
+      label="Services"
+      class="ranking"
+      cards={false}
+      empty="No requests are selected."
+      cell={Cell}
+    />
+  </section>
+}
+
+view Cell(row: Rank, field: Text) {
+  match field {
+    "waited" => <strong>{ms(row.waited)}</strong>
+    "work" => <span class="muted">{ms(row.work)}</span>
+    "gain" => "{ms(row.gain)}"
+    else => <ServiceBars row={row}/>
+  }
+}
+
+view ServiceBars(row: Rank) {
+  <div class="service service-{row.service.name}">
+    <ServiceName service={row.service}/>
+    <span class="track">
+      <span class="bar pale" style.width="{share(row.work, @most_work)}%"></span>
+      <span class="bar solid" style.width="{share(row.waited, @most_work)}%"></span>
+    </span>
+  </div>
+}
