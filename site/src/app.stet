@@ -1,6 +1,8 @@
 import site
+import widgets/tooltips
 import ./histogram_panel { HistogramPanel, cancel_drag }
 import ./ranking_panel { RankingPanel }
+import ./release_picker { ReleasePicker }
 
 const config = site.Config { base: "./" }
 
@@ -14,9 +16,11 @@ view Page() {
         </p>
       </hgroup>
     </header>
+    <ReleasePicker/>
     <div class="overview">
       <HistogramPanel/>
       <div class="pair"><RankingPanel/></div>
     </div>
+    <tooltips.Tooltips/>
   </main>
 }

@@ -17,3 +17,4 @@ pub live profile = profile_of(@selected)
 pub live ranks = rank(@profile)
 
 pub fn set_brush(next: Brush) { @brush = next }
+pub fn choose_release(next: Release?) { @release = next }
