@@ -4,6 +4,7 @@
 
 :root {
   --font-size: 14px;
+  --background: var(--card);
   --idle: light-dark(#cdd2dd, #454b59);
   background: light-dark(#f2f4f8, #0f1115);
 }
@@ -36,7 +37,9 @@ hgroup p { margin: 0; font-size: .8125rem; color: var(--muted-foreground) }
   background: var(--card);
 }
 
-.pair { display: grid; grid-template-columns: repeat(auto-fit, minmax(min(100%, 27rem), 1fr)); gap: .75rem }
+.pair { display: flex; flex-wrap: wrap; gap: .75rem }
+.pair > :first-child { flex: 1 1 25rem }
+.pair > :last-child { flex: 4 1 27rem }
 
 .service-checkout { --service: light-dark(#525c70, #a3adc2) }
 .service-cart { --service: light-dark(#9a6a3d, #c79a6e) }
@@ -51,7 +54,8 @@ hgroup p { margin: 0; font-size: .8125rem; color: var(--muted-foreground) }
 .service-email { --service: light-dark(#9a8fb8, #8f86ab) }
 .service-database { --service: light-dark(#0da3b0, #35cbd6) }
 
-.service-name { font-weight: 600; white-space: nowrap }
+.operation-name { overflow: hidden; text-overflow: ellipsis; white-space: nowrap; color: var(--muted-foreground) }
+.service-name { color: var(--foreground); font-weight: 600; white-space: nowrap }
 .service-name::before {
   content: "";
   display: inline-block;

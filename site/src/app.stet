@@ -3,6 +3,7 @@ import widgets/tooltips
 import ./histogram_panel { HistogramPanel, cancel_drag }
 import ./ranking_panel { RankingPanel }
 import ./release_picker { ReleasePicker }
+import ./tree_panel { TreePanel }
 
 const config = site.Config { base: "./" }
 
@@ -19,7 +20,7 @@ view Page() {
     <ReleasePicker/>
     <div class="overview">
       <HistogramPanel/>
-      <div class="pair"><RankingPanel/></div>
+      <div class="pair"><RankingPanel/><TreePanel/></div>
     </div>
     <tooltips.Tooltips/>
   </main>

@@ -2,5 +2,5 @@
 .track { height: 7px }
 
 .ranking { border: 0; background: none }
-.ranking :global(td) { height: auto; padding: .3rem .5rem }
+.ranking :global(td) { height: auto; padding-block: .35rem }
 .ranking :global(td:first-child) { width: 100% }

@@ -1,0 +1,38 @@
+import test_tabs { BrowserTab, css, open_tab }
+import ./model { mean_text, time_of, timed }
+import ./traffic
+
+with test_tabs
+
+fn figures_of(tab: BrowserTab, service: Str) -> List<Text> {
+  tab.texts(css(".branch.service-{service} .figure"))
+}
+
+test "the tree has the waits and the durations of the selected release" {
+  tab = open_tab("/")
+  tab.click(css(".release:nth-child(2)"))
+  roots = traffic.invent(1)[..400].map(request => timed(request.trace))
+  mean = mean_text(roots.sum(root => root.end), 400)
+  expect figures_of(tab, "checkout") == [mean, mean]
+
+  offers = roots.map(root => root.children[1].children[0])
+  expect figures_of(tab, "promotions") == [
+    mean_text(time_of(roots.flat_map(root => root.blames()), :promotions), 400),
+    mean_text(offers.sum(call => call.end - call.start), 400),
+  ]
+  expect figures_of(tab, "email")[0] == "0.0 ms"
+
+  // Each request asks two carriers.
+  carriers = roots.flat_map(root => root.children[3].children)
+  expect figures_of(tab, "shipping")[3]
+    == mean_text(carriers.sum(call => call.end - call.start), 800)
+}
+
+test "the tree empties with the selection, and comes back open" {
+  tab = open_tab("/")
+  expect tab.count(css(".calls .branch")) == 19
+  tab.type("Longest duration in ms", "50")
+  expect tab.count(css(".calls .branch")) == 0
+  tab.click("Clear brush")
+  expect tab.count(css(".calls .branch")) == 19
+}
