@@ -11,8 +11,28 @@
 
 body { font-variant-numeric: tabular-nums }
 
-main { display: grid; gap: .75rem; max-width: 100rem; margin-inline: auto; padding: 1rem 1.25rem 2rem }
-.overview { display: grid; grid-template-columns: minmax(0, 1fr); gap: .75rem }
+main {
+  display: grid;
+  grid-template-columns: minmax(0, 1fr);
+  gap: .75rem;
+  max-width: 100rem;
+  margin-inline: auto;
+  padding: 1rem clamp(.5rem, 2vw, 1.25rem) 2rem;
+}
+.board { display: grid; grid-template-columns: minmax(0, 1fr); gap: .75rem }
+
+/* The speedup stays in view, so that any panel can be watched while its slider moves. */
+@media (width >= 64rem) {
+  .board { grid-template-columns: minmax(0, 1fr) 20rem }
+  .board > aside {
+    grid-area: 1 / 2 / span 3;
+    align-self: start;
+    position: sticky;
+    top: .75rem;
+    max-height: calc(100dvh - 1.5rem);
+    overflow-y: auto;
+  }
+}
 
 .masthead, .panel > header {
   display: flex;

@@ -3,6 +3,7 @@ import widgets/tooltips
 import ./histogram_panel { HistogramPanel, cancel_drag }
 import ./ranking_panel { RankingPanel }
 import ./release_picker { ReleasePicker }
+import ./speedup_panel { SpeedupPanel }
 import ./tree_panel { TreePanel }
 
 const config = site.Config { base: "./" }
@@ -18,8 +19,9 @@ view Page() {
       </hgroup>
     </header>
     <ReleasePicker/>
-    <div class="overview">
+    <div class="board">
       <HistogramPanel/>
+      <SpeedupPanel/>
       <div class="pair"><RankingPanel/><TreePanel/></div>
     </div>
     <tooltips.Tooltips/>

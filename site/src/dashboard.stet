@@ -1,13 +1,18 @@
-// The state that the panels share: the invented traffic, and which of it is selected.
+// The state that the panels share: the invented traffic, which of it is selected, and the speedup.
+import ./forecasts { replayed_durations }
+import ./histograms { average }
 import ./rankings { rank }
 import ./releases { Release }
+import ./replays { Percent, Speedup }
 import ./requests { profile_of }
 import ./selections { Brush, everything, in_release, under_brush }
+import ./services { Service }
 import ./traffic
 
 pub var seed = 1
 pub var release: Release? = none
 pub var brush = everything
+pub var speedup = Speedup { service: :payments, cut: 0 }
 
 pub live invented = traffic.invent(@seed)
 pub live released = in_release(@invented, @release)
@@ -15,6 +20,16 @@ pub live selected = under_brush(@released, @brush)
 pub live durations = @selected.map(request => request.trace.duration)
 pub live profile = profile_of(@selected)
 pub live ranks = rank(@profile)
+pub live is_replaying = @speedup.cut > 0 and not @selected.is_empty()
+pub live replayed = replayed_durations(@selected, @speedup)
+
+pub fn per_request(total: Int) -> Int { average(total, @selected.size) }
 
 pub fn set_brush(next: Brush) { @brush = next }
 pub fn choose_release(next: Release?) { @release = next }
+pub fn set_cut(cut: Percent) { @speedup.cut = cut }
+
+// Picking a service should show something, so a slider that's at nothing moves halfway.
+pub fn try_service(service: Service) {
+  @speedup = Speedup { service, cut: if @speedup.cut == 0 { 50 } else { @speedup.cut } }
+}

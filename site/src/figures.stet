@@ -6,6 +6,10 @@ pub fn ms(ticks: Int) -> Text {
   "{sign}{(ticks.abs() / ticks_per_ms).with_commas()}.{ticks.abs() % ticks_per_ms} ms"
 }
 
+pub fn signed_ms(ticks: Int) -> Text {
+  if ticks > 0 { "+{ms(ticks)}" } else { ms(ticks) }
+}
+
 // Returns a part's share of a whole in percent, which is how the charts place things.
 pub fn share(part: Int, whole: Int) -> F64 {
   if whole == 0 { 0.0 } else { 100.0 * F64(part) / F64(whole) }

@@ -13,6 +13,8 @@
 .plot svg { position: absolute; inset: 0; width: 100%; height: 100%; pointer-events: none }
 .recorded { fill: var(--idle) }
 .recorded.picked { fill: var(--chart-1) }
+.replaying .recorded.picked { opacity: .4 }
+.replayed { fill: var(--success-mark); translate: .13px }
 .brush {
   position: absolute;
   inset-block: 0;
@@ -28,9 +30,15 @@
 .axis span { top: 2px; translate: -50%; white-space: nowrap }
 .axis .last { right: -16px; translate: none }
 
+.legend { position: absolute; top: 2px; right: 4px; margin: 0; padding: 0; list-style: none; font-size: .75rem }
+.legend li { margin: 0 }
+.legend li::before { content: "■ " / ""; color: var(--chart-1); opacity: .4 }
+.legend .after::before { color: var(--success-mark); opacity: 1 }
+
 .percentiles { display: grid; grid-auto-rows: 1fr; margin: 0 }
 .percentiles dt { font-size: .75rem; color: var(--muted-foreground) }
 .percentiles dd { margin: 0; font-size: 1.125rem; font-weight: 650; line-height: 1.2 }
+.percentiles .after { font-size: .875rem; color: var(--success) }
 
 @media (width < 40rem) {
   .histogram-body { grid-template-columns: minmax(0, 1fr) }

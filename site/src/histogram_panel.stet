@@ -78,10 +78,12 @@ pub view HistogramPanel() {
 
 view Plot() {
   live heights = bar_heights(@released_durations)
-  live tallest = @heights.max() else 0
+  live replayed_heights = bar_heights(dashboard.replayed)
+  live tallest = (@heights + @replayed_heights).max() else 0
 
   <div
     class="plot"
+    class.replaying={dashboard.is_replaying}
     on.pointerdown={begin_drag(event)}
     on.pointermove={continue_drag(event)}
     on.pointerup={end_drag(event)}
@@ -113,7 +115,18 @@ view Plot() {
           height={height}
         />
       }
+      if dashboard.is_replaying {
+        for bar, height in @replayed_heights key bar {
+          <rect class="replayed" x={bar} y={@tallest - height} width="0.6" height={height}/>
+        }
+      }
     </svg>
+    if dashboard.is_replaying {
+      <ul class="legend">
+        <li>"As recorded"</li>
+        <li class="after">"{dashboard.speedup.service.label} cut {dashboard.speedup.cut}%"</li>
+      </ul>
+    }
   </div>
 }
 
@@ -151,20 +164,20 @@ view Thumbs() {
 }
 
 view Percentiles() {
-  live summary = summarize(dashboard.durations)
+  live before = summarize(dashboard.durations)
+  live after = if dashboard.is_replaying { summarize(dashboard.replayed) } else { none }
 
   <dl class="percentiles">
-    <Percentile label="Median" recorded={@summary?.median}/>
-    <Percentile label="Average" recorded={@summary?.mean}/>
-    <Percentile label="95th percentile" recorded={@summary?.p95}/>
+    <Percentile label="Median" recorded={@before?.median} replayed={@after?.median}/>
+    <Percentile label="Average" recorded={@before?.mean} replayed={@after?.mean}/>
+    <Percentile label="95th percentile" recorded={@before?.p95} replayed={@after?.p95}/>
   </dl>
 }
 
-view Percentile(label: Str, recorded: Int?) {
+view Percentile(label: Str, recorded: Int?, replayed: Int?) {
   <div>
     <dt>{label}</dt>
-    <dd>
-      if recorded is some(time) { {ms(time)} } else { "–" }
-    </dd>
+    <dd>{recorded.map(time => ms(time)) else "–"}</dd>
+    if replayed is some(time) { <dd class="after">"→ {ms(time)}"</dd> }
   </div>
 }

@@ -36,7 +36,10 @@ fn percentile(sorted: [Ticks], percent: Int) -> Ticks {
   sorted[(sorted.size * percent).ceil_div(100) - 1]
 }
 
-// Rounds to the nearest whole number. The average of nothing is 0.
+// Rounds a half away from zero, so that a loss reads the same as an equal gain. The average of
+// nothing is 0.
 pub fn average(total: Int, count: Int) -> Int {
-  if count == 0 { 0 } else { (2 * total + count).floor_div(2 * count) }
+  if count == 0 { return 0 }
+  rounded = (2 * total.abs() + count) / (2 * count)
+  if total < 0 { -rounded } else { rounded }
 }

@@ -10,3 +10,5 @@ test "durations in any order are summed up by their nearest ranks" {
   expect summarize([7]) == Summary { mean: 7, median: 7, p95: 7 }
   expect summarize([]) is none
 }
+
+expect average(5, 2) == 3 and average(-5, 2) == -3 and average(4, 3) == 1

@@ -1,6 +1,7 @@
-.service { display: grid; gap: 2px; width: 100%; text-align: start }
+.service { display: grid; grid-template-columns: 1fr; gap: 2px; width: 100%; min-height: 0; padding: 0; text-align: start }
 .track { height: 7px }
 
 .ranking { border: 0; background: none }
 .ranking :global(td) { height: auto; padding-block: .35rem }
 .ranking :global(td:first-child) { width: 100% }
+.ranking :global(tr:has([aria-pressed=true])) { --row-background: var(--selected) }

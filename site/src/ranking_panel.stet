@@ -45,11 +45,16 @@ view Cell(row: Rank, field: Text) {
 }
 
 view ServiceBars(row: Rank) {
-  <div class="service service-{row.service.name}">
+  <button
+    class="plain service service-{row.service.name}"
+    aria-label="Speed up {row.service.label}"
+    aria-pressed={row.service == dashboard.speedup.service}
+    on.click={dashboard.try_service(row.service)}
+  >
     <ServiceName service={row.service}/>
     <span class="track">
       <span class="bar pale" style.width="{share(row.work, @most_work)}%"></span>
       <span class="bar solid" style.width="{share(row.waited, @most_work)}%"></span>
     </span>
-  </div>
+  </button>
 }

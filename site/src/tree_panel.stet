@@ -64,7 +64,7 @@ view BranchRow(branch: Branch) {
         style.width="{share(branch.own, @whole)}%"
       ></span>
     </span>
-    <strong class="figure">{ms(average(branch.waited, dashboard.selected.size))}</strong>
+    <strong class="figure">{ms(dashboard.per_request(branch.waited))}</strong>
     <span class="figure each muted">{ms(average(branch.elapsed, branch.calls))}</span>
   </span>
 }

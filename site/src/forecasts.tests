@@ -1,0 +1,26 @@
+import ./samples { Kind, Sketch, operations, small_order }
+
+fn two_orders() -> List<Request> {
+  [Request(1, :baseline, small_order()), Request(2, :baseline, small_order())]
+}
+
+test "the gain levels off where Shipping becomes the slowest" {
+  gains = gain_curve(two_orders(), :pricing)
+  expect gains[..9] == [0, 4, 10, 14, 20, 24, 30, 34, 40]
+  expect gains[9..] == List.filled(12, 40)
+}
+
+test "the wait moves to Shipping, and off the Database that Pricing called" {
+  expect shifts(two_orders(), Speedup { service: :pricing, cut: 100 }) == [
+    Shift { service: :pricing, change: -100 },
+    Shift { service: :shipping, change: 160 },
+    Shift { service: :database, change: -100 },
+  ]
+}
+
+test "the shifts add up to the change in duration" (sketch: Sketch, kind: Kind, cut: Percent) {
+  one = [Request(1, :baseline, sketch.call())]
+  speedup = Speedup { service: operations[kind].service, cut }
+  expect shifts(one, speedup).sum(shift => shift.change)
+    == replayed_durations(one, speedup)[0] - one[0].trace.duration
+}

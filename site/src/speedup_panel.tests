@@ -1,0 +1,82 @@
+import test_tabs { css, open_tab }
+import ./model { Timed, mean_text, time_of, timed }
+import ./replays { Percent, Speedup }
+import ./requests { Request }
+import ./traffic
+
+with test_tabs
+
+const first_release = ".release:nth-child(2)"
+
+fn with_payments_cut(requests: [Request], cut: Percent) -> List<Timed> {
+  requests.map(request => timed(request.trace, Speedup { service: :payments, cut }))
+}
+
+fn wait_for(roots: [Timed], service: Service) -> Int {
+  time_of(roots.flat_map(root => root.blames()), service)
+}
+
+test "the saving, the shifts and the curve are those of the selected traces" {
+  tab = open_tab("/")
+  tab.type("Cut its time by", "70")
+  tab.click(css(first_release))
+  requests = traffic.invent(1)[..400]
+  (before, after) = (with_payments_cut(requests, 0), with_payments_cut(requests, 70))
+  gain = before.sum(root => root.end) - after.sum(root => root.end)
+  waited = wait_for(before, :payments)
+
+  expect tab.texts(css(".saving strong")) == [mean_text(gain, 400)]
+  expect tab.texts(css(".shifts li")) == [
+    "Payments −{mean_text(waited - wait_for(after, :payments), 400)}",
+    "Fraud +{mean_text(wait_for(after, :fraud) - wait_for(before, :fraud), 400)}",
+    "Database +{mean_text(wait_for(after, :database) - wait_for(before, :database), 400)}",
+    "The whole request −{mean_text(gain, 400)}",
+  ]
+
+  height = (100.0 - 100.0 * F64(gain) / F64(waited)).to_fixed(1)
+  expect tab.attribute(css(".marker"), "cy") == height
+  expect (tab.attribute(css(".curve"), "points") else "").contains(" 175.0,{height} ")
+  expect tab.is_visible("its whole wait, {mean_text(waited, 400)}")
+}
+
+test "a cut redraws the histogram from just the brushed requests" {
+  tab = open_tab("/")
+  tab.type("Shortest duration in ms", "450")
+  tab.type("Cut its time by", "100")
+  after =
+    with_payments_cut(traffic.invent(1).filter(request => request.trace.duration >= 4500), 100)
+  for bar in 25..80 by 3 {
+    expect tab.attribute(css(".replayed[x='{bar}']"), "height")
+      == "{after.count(root => root.end / 100 == bar)}"
+  }
+
+  expect tab.texts(css(".percentiles .after"))[1]
+    == "→ {mean_text(after.sum(root => root.end), after.size)}"
+
+  tab.type("Cut its time by", "0")
+  expect tab.count(css(".replayed, .percentiles .after, .shifts")) == 0
+}
+
+test "a service that nobody waits for is picked from the ranking, and saves nothing" {
+  tab = open_tab("/")
+  tab.click("Speed up Email")
+  expect (tab.value("Service to speed up"), tab.value("Cut its time by")) == ("email", "50")
+  expect tab.texts(css(".saving")) == ["0.0 ms saved per request (0.0%)"]
+  expect tab.is_visible("None of these requests waits for Email, so no cut saves anything.")
+}
+
+test "the cut stays as the service changes" {
+  tab = open_tab("/")
+  tab.type("Cut its time by", "20")
+  tab.type("Service to speed up", "Cart")
+  expect tab.is_visible("Cart cut 20%")
+  expect tab.is_visible("No parallel call takes over from Cart, so all of its wait can be saved.")
+}
+
+test "an empty selection has nothing to replay" {
+  tab = open_tab("/")
+  tab.type("Cut its time by", "20")
+  tab.type("Longest duration in ms", "0")
+  expect tab.is_visible("There's nothing to replay. Widen or clear the brush.")
+  expect tab.texts(css(".percentiles dd")) == ["–", "–", "–"]
+}
