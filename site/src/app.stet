@@ -4,6 +4,7 @@ import ./histogram_panel { HistogramPanel, cancel_drag }
 import ./ranking_panel { RankingPanel }
 import ./release_picker { ReleasePicker }
 import ./speedup_panel { SpeedupPanel }
+import ./trace_panel { TracePanel }
 import ./tree_panel { TreePanel }
 
 const config = site.Config { base: "./" }
@@ -23,6 +24,7 @@ view Page() {
       <HistogramPanel/>
       <SpeedupPanel/>
       <div class="pair"><RankingPanel/><TreePanel/></div>
+      <TracePanel/>
     </div>
     <tooltips.Tooltips/>
   </main>

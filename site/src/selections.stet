@@ -1,6 +1,7 @@
 // Which requests the dashboard is about.
 import ./histograms { Bar, bar_count, bar_ms, bar_of, bar_width }
 import ./releases { Release }
+import ./replays { Percent }
 import ./requests { Request }
 
 pub type Edge = Int where 0 <= it <= bar_count
@@ -46,4 +47,11 @@ pub fn under_brush(requests: [Request], brush: Brush) -> List<Request> {
   }
 
   requests.filter(request => brush.has(bar_of(request.trace.duration)))
+}
+
+// Returns the request at a percentile of duration, by the nearest rank as the summary does.
+pub fn at_percentile(requests: [Request], percent: Percent) -> Request? {
+  if requests.is_empty() { return none }
+  rank = max(1, (requests.size * percent).ceil_div(100))
+  requests.sorted_by(request => request.trace.duration)[rank - 1]
 }

@@ -10,7 +10,6 @@
 .headings { padding: .5rem; border-bottom: 1px solid var(--border); color: var(--muted-foreground) }
 .figure { text-align: end; white-space: nowrap }
 .idle strong { font-weight: 400; color: var(--muted-foreground) }
-.calls { border: 0; background: none }
 
 @container (width < 28rem) {
   .branch { grid-template-columns: minmax(0, 1fr) max(3rem, 100cqw - 18rem) 4.1rem }

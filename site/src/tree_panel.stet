@@ -1,6 +1,5 @@
 // The selected requests' traces, merged into one call tree.
-import extra/tree_view
-import extra/viewers/trees
+import ./call_rows { CallRow, CallRows }
 import ./dashboard
 import ./figures { ms, share }
 import ./histograms { average }
@@ -10,13 +9,12 @@ import ./service_name { OperationName }
 
 live branches = merged_tree(dashboard.selected).branches()
 
-fn item_for(branch: Branch) -> trees.Item {
-  trees.Item { id: branch.id, label: branch.operation.service.label, starts_open: true }
-}
-
 pub view TreePanel() {
-  live outline = trees.from_records(@branches, item_for, branch => branch.parent)
-  live tree = tree_view.tree(@outline)
+  live calls = @branches.map(branch => CallRow {
+    id: branch.id,
+    parent: branch.parent,
+    label: branch.operation.service.label,
+  })
 
   <section class="panel" aria-label="Merged call tree">
     <hgroup>
@@ -32,15 +30,9 @@ pub view TreePanel() {
         <span class="figure">"Waited"</span>
         <span class="figure each">"Each call"</span>
       </div>
-      <tree_view.Rows tree={@tree} label="Calls" class="calls">
-        view row(row) {
-          <tree_view.TreeRow tree={@tree} row={row}>
-            if @branches.first_where(branch => branch.id == row.id) is some(branch) {
-              <BranchRow branch={branch}/>
-            }
-          </tree_view.TreeRow>
-        }
-      </tree_view.Rows>
+      <CallRows calls={@calls} label="Merged calls">
+        view call_row(at) { <BranchRow branch={@branches[at]}/> }
+      </CallRows>
       if @branches.is_empty() { <p class="empty">"No requests are selected."</p> }
     </div>
   </section>

@@ -30,9 +30,19 @@ test "the tree has the waits and the durations of the selected release" {
 
 test "the tree empties with the selection, and comes back open" {
   tab = open_tab("/")
-  expect tab.count(css(".calls .branch")) == 19
+  expect tab.count(css(".call-rows .branch")) == 19
   tab.type("Longest duration in ms", "50")
-  expect tab.count(css(".calls .branch")) == 0
+  expect tab.count(css(".call-rows .branch")) == 0
   tab.click("Clear brush")
-  expect tab.count(css(".calls .branch")) == 19
+  expect tab.count(css(".call-rows .branch")) == 19
+}
+
+test "a folded branch stays folded as the selection changes" {
+  tab = open_tab("/")
+  tab.click(css(".branch.service-pricing"))
+  expect tab.count(css(".call-rows .branch")) == 17
+  tab.click("Slow tail")
+  expect tab.count(css(".call-rows .branch")) == 17
+  tab.click(css(".branch.service-pricing"))
+  expect tab.count(css(".call-rows .branch")) == 19
 }

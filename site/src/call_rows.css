@@ -1,0 +1,1 @@
+.call-rows { border: 0; background: none }

@@ -1,0 +1,32 @@
+// A tree of calls in which every branch is open until someone folds it. The same call can be a leaf
+// in one selection and a branch in the next, so this keeps what's folded, and not what's open.
+import extra/tree_view
+import extra/viewers/trees
+
+pub data CallRow { id: Text, parent: Text?, label: Text }
+
+// `call_row` draws the call that's at a position in `calls`.
+pub view CallRows(calls: List<CallRow>, label: Str, call_row: view(Size)) {
+  var folded = List<Text>()
+
+  live callers = calls.map(call => call.id).filter(id => calls.any(call => call.parent == id))
+  live outline = trees.from_records(
+    calls,
+    call => trees.Item { id: call.id, label: call.label },
+    call => call.parent,
+  )
+  live open = @callers.filter(id => not @folded.has(id))
+  live tree = tree_view.tree(
+    @outline,
+    open: @open,
+    on.open: @folded = @callers.filter(id => not value.has(id)),
+  )
+
+  <tree_view.Rows tree={@tree} label={label} class="call-rows">
+    view row(shown) {
+      <tree_view.TreeRow tree={@tree} row={shown}>
+        if calls.find_where(call => call.id == shown.id) is some(at) { call_row(at) }
+      </tree_view.TreeRow>
+    }
+  </tree_view.Rows>
+}

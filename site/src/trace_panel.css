@@ -1,0 +1,44 @@
+.panel { container-type: inline-size }
+.percentile { display: flex; align-items: center; gap: .5rem; font-size: .75rem; color: var(--muted-foreground) }
+
+/* The columns are measured from the right, so that they line up however deep a row is. */
+.lane {
+  flex: 1;
+  display: grid;
+  grid-template-columns: minmax(0, 1fr) calc(100cqw - 26rem) 4.75rem 7.75rem;
+  align-items: center;
+  font-size: .8125rem;
+  color: var(--muted-foreground);
+}
+.lane.critical, .chain { color: var(--foreground) }
+.figure { text-align: end; white-space: nowrap }
+.standing { font-size: .75rem }
+.trace :global([role=treeitem]) { height: auto; min-height: 1.375rem }
+.response { position: absolute; inset-block: -6px; border-left: 1px dotted var(--input) }
+
+.chain { margin-bottom: .25rem; padding: .35rem .5rem; border-radius: .4rem; background: var(--muted) }
+.chain .track { height: 20px }
+.chain .bar { border-radius: 0 }
+
+.sum {
+  display: flex;
+  flex-wrap: wrap;
+  gap: .125rem .4rem;
+  max-width: none;
+  margin: 0;
+  padding: .6rem .5rem 0;
+  border-top: 1px solid var(--border);
+  font-size: .8125rem;
+}
+
+@container (width < 44rem) {
+  .lane { grid-template-columns: minmax(0, 1fr) calc(100cqw - 18rem) 4.75rem }
+  .standing { display: none }
+}
+
+/* On a phone the bars need the room, so each goes under its name. */
+@container (width < 30rem) {
+  .lane { grid-template-columns: minmax(0, 1fr) 4.75rem; padding-block: 2px }
+  .lane .track { grid-area: 2 / 1 / auto / -1; justify-self: end; width: calc(100cqw - 4.5rem) }
+  .response { inset-block: 0 }
+}

@@ -1,0 +1,55 @@
+import test_tabs { BrowserTab, css, open_tab }
+import ./model { Timed, mean_text, time_of, timed }
+import ./replays { Speedup }
+import ./requests { Request }
+import ./traffic
+
+with test_tabs
+
+fn by_duration() -> List<Request> {
+  traffic.invent(1).sorted_by(request => request.trace.duration)
+}
+
+fn terms(root: Timed) -> Text {
+  blames = root.blames()
+  services = Service.all.filter(service => time_of(blames, service) > 0)
+  services.map(service => "{service.label} {mean_text(time_of(blames, service), 1)}").join(" + ")
+}
+
+fn shown_sum(tab: BrowserTab) -> Text { tab.texts(css(".sum > *")).join(" ") }
+
+test "the median request is shown first, and its chain adds up to its duration" {
+  tab = open_tab("/")
+  request = by_duration()[999]
+  root = timed(request.trace)
+  expect tab.is_visible("Request {request.number} from {request.release.version}, up close")
+  expect shown_sum(tab) == "{terms(root)} = {mean_text(root.end, 1)}"
+  expect tab.count(css(".lane .solid")) == root.blames().size
+  expect tab.texts(css(".lane.service-email .standing")) == ["not waited for"]
+}
+
+test "a speedup replays the request, and its chain moves to another call" {
+  tab = open_tab("/")
+  tab.type("Request by percentile", "0")
+  tab.type("Cut its time by", "100")
+  request = by_duration()[0]
+  root = timed(request.trace, Speedup { service: :payments, cut: 100 })
+  fraud = root.children[5]
+
+  expect tab.texts(css(".chain .figure"))
+    == [mean_text(request.trace.duration, 1), mean_text(root.end, 1)]
+  expect shown_sum(tab) == "{terms(root)} = {mean_text(root.end, 1)}"
+  expect tab.texts(css(".lane.service-fraud .standing")) == ["on the chain"]
+  expect tab.texts(css(".lane.service-payments .standing"))[0]
+    == "{mean_text(fraud.end - fraud.start, 1)} to spare"
+}
+
+test "the request comes from the selection, even after that has been empty" {
+  tab = open_tab("/")
+  tab.type("Request by percentile", "100")
+  tab.type("Longest duration in ms", "100")
+  expect tab.count(css(".lane")) == 0
+  tab.type("Longest duration in ms", "400")
+  slowest = by_duration().filter(request => request.trace.duration < 4000).reversed()[0]
+  expect tab.has_text(css(".trace h2"), "Request {slowest.number} from")
+}
