@@ -34,14 +34,13 @@ main {
   }
 }
 
-.masthead, .panel > header {
+.panel > header {
   display: flex;
   flex-wrap: wrap;
   align-items: start;
   justify-content: space-between;
   gap: .5rem 1rem;
 }
-h1 { margin: 0; font-size: 1.5rem; letter-spacing: -.02em }
 h2 { margin: 0; font-size: 1rem }
 hgroup { display: grid; gap: .125rem }
 hgroup p { margin: 0; font-size: .8125rem; color: var(--muted-foreground) }

@@ -1,6 +1,7 @@
 import site
 import widgets/tooltips
 import ./histogram_panel { HistogramPanel, cancel_drag }
+import ./masthead { Masthead }
 import ./ranking_panel { RankingPanel }
 import ./release_picker { ReleasePicker }
 import ./speedup_panel { SpeedupPanel }
@@ -11,14 +12,7 @@ const config = site.Config { base: "./" }
 
 view Page() {
   <main on.keydown.escape={cancel_drag()}>
-    <header class="masthead">
-      <hgroup>
-        <h1>"What Checkout Waits For"</h1>
-        <p>
-          "Invented traces from an online shop, counting only the calls that held up each request."
-        </p>
-      </hgroup>
-    </header>
+    <Masthead/>
     <ReleasePicker/>
     <div class="board">
       <HistogramPanel/>

@@ -9,7 +9,7 @@ import ./selections { Brush, everything, in_release, under_brush }
 import ./services { Service }
 import ./traffic
 
-pub var seed = 1
+var seed = 1
 pub var release: Release? = none
 pub var brush = everything
 pub var speedup = Speedup { service: :payments, cut: 0 }
@@ -25,6 +25,7 @@ pub live replayed = replayed_durations(@selected, @speedup)
 
 pub fn per_request(total: Int) -> Int { average(total, @selected.size) }
 
+pub fn invent_again() { @seed += 1 }
 pub fn set_brush(next: Brush) { @brush = next }
 pub fn choose_release(next: Release?) { @release = next }
 pub fn set_cut(cut: Percent) { @speedup.cut = cut }

@@ -5,3 +5,8 @@
 .ranking :global(td) { height: auto; padding-block: .35rem }
 .ranking :global(td:first-child) { width: 100% }
 .ranking :global(tr:has([aria-pressed=true])) { --row-background: var(--selected) }
+
+@media (width < 30rem) {
+  .ranking :global(:is(td, th)) { padding-inline: .2rem; font-size: .75rem }
+  .ranking :global(th button) { gap: 0; margin-inline: 0; padding-inline: 0; font-size: .75rem }
+}

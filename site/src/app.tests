@@ -1,0 +1,52 @@
+import test_tabs { css, open_tab }
+import ./model { mean_text, timed }
+import ./replays { Speedup }
+import ./services { Service }
+import ./traffic
+
+with test_tabs
+
+test "the findings name the busiest service and the best one to speed up, and try it" {
+  tab = open_tab("/")
+  requests = traffic.invent(1)
+  gains = Service.all.map(service => {
+    requests.sum(
+      request => request.trace.duration - timed(request.trace, Speedup { service, cut: 100 }).end
+    )
+  })
+
+  best = gains[Int(Service.database)]
+  expect gains.max() == best
+  expect tab.texts(css(".finding .answer")) == [
+    "Recommender can save {mean_text(gains[Int(Service.recommender)], 2000)}",
+    "Database can save {mean_text(best, 2000)}",
+  ]
+
+  tab.click(css(".finding:has(.service-database)"))
+  tab.type("Cut its time by", "100")
+  expect tab.texts(css(".saving strong")) == [mean_text(best, 2000)]
+}
+
+test "new traffic replaces the traces, and keeps the selection and the speedup" {
+  tab = open_tab("/")
+  tab.click(css(".release:nth-child(2)"))
+  tab.click("Speed up Cart")
+  tab.click("Invent new traffic")
+  mean = mean_text(traffic.invent(2)[..400].sum(request => timed(request.trace).end), 400)
+  expect tab.texts(css(".release[aria-pressed=true] .mean")) == ["avg {mean}"]
+  expect tab.texts(css(".branch.service-checkout strong")) == [mean]
+  expect tab.texts(css(".legend .after")) == ["Cart cut 50%"]
+}
+
+test "the page fits a phone" {
+  tab = open_tab("/")
+  tab.resize(390, 800)
+  tab.click("Speed up Recommender")
+  expect not tab.overflows_horizontally(css("html"))
+  expect not tab.overflows_horizontally(css(".ranking"))
+}
+
+test "random use breaks nothing" {
+  set_time_limit(120s)
+  open_tab("/").run_random_steps(40)
+}
