@@ -5,7 +5,7 @@ fn two_orders() -> List<Request> {
 }
 
 test "the gain levels off where Shipping becomes the slowest" {
-  gains = gain_curve(two_orders(), :pricing)
+  gains = Gains(two_orders(), :pricing).curve(two_orders())
   expect gains[..9] == [0, 4, 10, 14, 20, 24, 30, 34, 40]
   expect gains[9..] == List.filled(12, 40)
 }

@@ -1,11 +1,12 @@
 // Plots the saving against the cut, beside the straight line that the service's wait suggests.
 import ./dashboard
 import ./figures { ms, share }
-import ./forecasts { cut_step, gain_curve }
+import ./forecasts { Gains, cut_step }
 
 // The curve follows just the service, so that moving the slider doesn't work it out again.
 live service = dashboard.speedup.service
-live gains = gain_curve(dashboard.selected, @service)
+live all_gains = Gains(dashboard.invented, @service)
+live gains = @all_gains.curve(dashboard.selected)
 live waited = dashboard.profile.waited_on(@service)
 
 // The chart is 250 units wide and 100 high.

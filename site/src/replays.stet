@@ -78,7 +78,17 @@ fn replayed_step_duration(step: Step, owner: Service, speedup: Speedup) -> Ticks
 
   match step {
     :work(time) => speedup.shrink(owner, time)
-    :wait(calls) => calls.map(call => replayed_duration(call, speedup)).max() else 0
+    :wait(calls) => {
+      var latest: Ticks = 0
+      for at, call in calls {
+        invariant every done in calls[..at] { call_time(done, speedup) <= latest }
+        invariant latest == 0 or any done in calls[..at] { call_time(done, speedup) == latest }
+
+        latest = max(latest, replayed_duration(call, speedup))
+      }
+
+      latest
+    }
     :send(_) => 0
   }
 }
