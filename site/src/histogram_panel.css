@@ -11,8 +11,8 @@
   user-select: none;
 }
 .plot svg { position: absolute; inset: 0; width: 100%; height: 100%; pointer-events: none }
-.recorded { fill: var(--idle) }
-.recorded.picked { fill: var(--chart-1) }
+.recorded { fill: var(--idle); opacity: .6 }
+.recorded.picked { fill: var(--chart-1); opacity: 1 }
 .replaying .recorded.picked { opacity: .4 }
 .replayed { fill: var(--success-mark); translate: .13px }
 .brush {
@@ -25,6 +25,7 @@
 
 .peak, .invitation, .axis span { position: absolute; font-size: .75rem; color: var(--muted-foreground) }
 .peak { top: 2px }
+.peak span { display: block }
 .invitation { top: 40%; right: 0; max-width: 30%; text-align: right }
 .axis { height: 1.25rem }
 .axis span { top: 2px; translate: -50%; white-space: nowrap }

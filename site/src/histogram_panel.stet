@@ -5,6 +5,8 @@ import ./figures { ms, share }
 import ./histograms { Bar, bar_count, bar_heights, bar_ms, bar_of, summarize }
 import ./selections { Brush, everything }
 
+const most_zoom = 8
+
 // `before` is the brush that the drag began with, which comes back if it's interrupted.
 data Drag { pointer: Int, from: Bar, before: Brush, has_moved: Bool = false }
 
@@ -18,6 +20,7 @@ fn bar_under(event: PointerEvent) -> Bar {
 
 fn begin_drag(event: PointerEvent) {
   if event.button != 0 { return }
+  if @drag is some(held) and held.pointer != event.id { return }
   @drag = Drag { pointer: event.id, from: bar_under(event), before: dashboard.brush }
 }
 
@@ -79,7 +82,13 @@ pub view HistogramPanel() {
 view Plot() {
   live heights = bar_heights(@released_durations)
   live replayed_heights = bar_heights(dashboard.replayed)
-  live tallest = (@heights + @replayed_heights).max() else 0
+  live peak = @heights.max() else 0
+
+  // The scale closes in on the selection, or a tail would be too low to see. It waits for the end
+  // of a drag, so that the bars don't jump about under the pointer.
+  live focus = if @drag?.has_moved == true { everything } else { dashboard.brush }
+  live tallest =
+    max(@peak / most_zoom, (@replayed_heights + @heights[@focus.low..@focus.high]).max() else 0)
 
   <div
     class="plot"
@@ -89,7 +98,10 @@ view Plot() {
     on.pointerup={end_drag(event)}
     on.pointercancel={cancel_drag()}
   >
-    <span class="peak">{@tallest.with_noun("request", "requests")}</span>
+    <span class="peak">
+      {@tallest.with_noun("request", "requests")}
+      if @tallest < @peak { <span>" (zoomed in)"</span> }
+    </span>
     if dashboard.brush == everything {
       <span class="invitation">"Drag across the bars to select requests"</span>
     } else {

@@ -82,3 +82,22 @@ test "the slow tail begins at the bar with the 95th percentile" {
   tab.click("Clear brush")
   expect selection(tab) == "2,000 of 2,000 requests, any duration"
 }
+
+test "the scale closes in on a brush of low bars" {
+  tab = open_tab("/")
+  heights = bar_heights(traffic.invent(1).map(request => request.trace.duration))
+  expect tab.texts(css(".peak")) == ["{heights.max() else 0} requests"]
+  tab.type("Shortest duration in ms", "450")
+  expect tab.texts(css(".peak")) == ["{heights[45..].max() else 0} requests (zoomed in)"]
+}
+
+test "a second finger doesn't take over a drag" {
+  tab = open_tab("/")
+  tab.finger_down(css(plot), 100.0, 40.0)
+  tab.finger_move(css(plot), 200.0, 40.0)
+  before = selection(tab)
+  tab.finger_down(css(plot), 300.0, 40.0, finger: 2)
+  tab.finger_up(finger: 2)
+  tab.finger_up()
+  expect selection(tab) == before and tab.is_enabled("Clear brush")
+}
