@@ -1,0 +1,75 @@
+// Measures the bars in a real browser, and compares them with the model's times.
+import test_tabs { BrowserTab, css, open_tab }
+import ./model { Timed, mean_text, time_of, timed }
+import ./traffic
+
+with test_tabs
+
+// Checks that the bars in a row's track have these starts and ends, to the nearest pixel.
+fn expect_bars(tab: BrowserTab, row: Str, bar: Str, times: [(Int, Int)], scale: Int) {
+  track = tab.bounding_box(css("{row} .track"))
+  boxes = tab.bounding_boxes(css("{row} {bar}"))
+  expect boxes.size == times.size
+  for i, (start, end) in times {
+    expect (boxes[i].x - track.x - track.width * F64(start) / F64(scale)).abs() < 0.5
+    expect (boxes[i].width - track.width * F64(end - start) / F64(scale)).abs() < 0.5
+  }
+}
+
+fn open_tall_tab() -> BrowserTab {
+  tab = open_tab("/")
+  tab.resize(1440, 2200)
+  tab
+}
+
+// Returns the work of a call whose children are its own service's, and all run in parallel.
+fn fanned_out_work(call: Timed) -> Int {
+  times = call.children.map(child => child.end - child.start)
+  call.end - call.start - (times.max() else 0) + times.sum()
+}
+
+test "the ranking's bars show the wait inside the work, on the busiest service's scale" {
+  tab = open_tall_tab()
+  roots = traffic.invent(1).map(request => timed(request.trace))
+  shipping = roots.sum(root => fanned_out_work(root.children[3]))
+  recommender = roots.sum(root => fanned_out_work(root.children[4]))
+  waited = time_of(roots.flat_map(root => root.blames()), :shipping)
+
+  expect tab.texts(css("tr:has(.service-shipping) td"))[2] == mean_text(shipping, 2000)
+  expect_bars(tab, ".service.service-shipping", ".pale", [(0, shipping)], recommender)
+  expect_bars(tab, ".service.service-shipping", ".solid", [(0, waited)], recommender)
+}
+
+test "the merged tree's last call ends where the whole request does" {
+  tab = open_tall_tab()
+  roots = traffic.invent(1).map(request => timed(request.trace))
+  whole = roots.sum(root => root.end)
+  start = whole - roots.sum(root => root.children[7].end - root.children[7].start)
+  own = time_of(roots.flat_map(root => root.blames()), :orders)
+
+  expect_bars(tab, ".branch.service-orders", ".pale", [(start, whole)], whole)
+  expect_bars(tab, ".branch.service-orders", ".solid", [(start, start + own)], whole)
+}
+
+test "one request's chain and calls are drawn at their times" {
+  tab = open_tall_tab()
+  trace = traffic.invent(1).sorted_by(request => request.trace.duration)[999].trace
+  root = timed(trace)
+  (blames, fraud) = (root.blames(), root.children[5])
+
+  // The receipt is sent once the order is written, and is the last call to end.
+  :wait([order]) = trace.steps[6] else panic("the order is created last")
+  :send(receipt) = order.steps[2] else panic("an order sends a receipt")
+  scale = root.children[7].children[0].end + receipt.duration
+
+  own = blames.filter(blame => blame.operation == :place_order)
+  expect_bars(tab, ".chain", ".bar", blames.map(blame => (blame.start, blame.end)), scale)
+  expect_bars(
+    tab,
+    ".lane.service-checkout",
+    ".solid",
+    own.map(blame => (blame.start, blame.end)),
+    scale,
+  )
+  expect_bars(tab, ".lane.service-fraud", ".pale", [(fraud.start, fraud.end)], scale)
+}
