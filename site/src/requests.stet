@@ -1,7 +1,9 @@
 // A request is a trace, with what the dashboard needs to know about it.
+import ./chains { waited_for }
 import ./merging { Node }
 import ./profiles { Profile }
 import ./releases { Release }
+import ./services { Service }
 import ./traces { Call }
 
 // The profile is worked out once, so that a brush only has to add profiles up. Both it and the
@@ -13,6 +15,7 @@ pub type Request {
   profile: Frozen<Profile>,
 }
   claim @profile.requests == 1 and @profile.duration == @trace.duration
+  claim every service: Service { @profile.waited_on(service) == waited_for(@trace, service) }
 
 pub fn Request.new(number: Int, release: Release, take trace: Call) -> Request {
   profile = Frozen.of(Profile(trace))
@@ -22,11 +25,17 @@ pub fn Request.new(number: Int, release: Release, take trace: Call) -> Request {
 pub fn profile_of(requests: [Request]) -> Profile {
   claim result.requests == requests.size
   claim result.duration == requests.sum(request => request.trace.duration)
+  claim every service: Service {
+    result.waited_on(service) == requests.sum(request => waited_for(request.trace, service))
+  }
 
   var total = Profile.empty()
   for at, request in requests {
     invariant total.requests == at
       and total.duration == requests[..at].sum(done => done.trace.duration)
+    invariant every service: Service {
+      total.waited_on(service) == requests[..at].sum(done => waited_for(done.trace, service))
+    }
 
     total = total.plus(request.profile)
   }
