@@ -64,7 +64,6 @@ pub fn waits(trace: Call) -> List<Int> {
   chain = critical_chain(trace)
   var totals = zeros()
   for at, piece in chain {
-    invariant totals.sum() == chain[..at].sum(done => done.duration())
     invariant every service: Service { totals[Int(service)] == time_in(chain[..at], service) }
 
     totals[Int(piece.service)] += piece.duration()

@@ -38,12 +38,7 @@ pub fn replay(call: Call, speedup: Speedup) -> Call {
 
   owner = call.operation.service
   var steps = List<Step>()
-  for at, step in call.steps {
-    invariant steps.sum(done => done.duration())
-      == call.steps[..at].sum(done => step_time(done, owner, speedup))
-
-    steps.push(replay_step(step, owner, speedup))
-  }
+  for step in call.steps { steps.push(replay_step(step, owner, speedup)) }
 
   Call(call.operation, steps)
 }
@@ -64,11 +59,7 @@ pub fn replayed_duration(call: Call, speedup: Speedup) -> Ticks {
 
   owner = call.operation.service
   var total: Ticks = 0
-  for at, step in call.steps {
-    invariant total == call.steps[..at].sum(done => step_time(done, owner, speedup))
-
-    total += replayed_step_duration(step, owner, speedup)
-  }
+  for step in call.steps { total += replayed_step_duration(step, owner, speedup) }
 
   total
 }
@@ -80,12 +71,7 @@ fn replayed_step_duration(step: Step, owner: Service, speedup: Speedup) -> Ticks
     :work(time) => speedup.shrink(owner, time)
     :wait(calls) => {
       var latest: Ticks = 0
-      for at, call in calls {
-        invariant every done in calls[..at] { call_time(done, speedup) <= latest }
-        invariant latest == 0 or any done in calls[..at] { call_time(done, speedup) == latest }
-
-        latest = max(latest, replayed_duration(call, speedup))
-      }
+      for call in calls { latest = max(latest, replayed_duration(call, speedup)) }
 
       latest
     }

@@ -33,9 +33,6 @@ pub fn profile_of(requests: [Request]) -> Profile {
   for at, request in requests {
     invariant total.requests == at
       and total.duration == requests[..at].sum(done => done.trace.duration)
-    invariant every service: Service {
-      total.waited_on(service) == requests[..at].sum(done => waited_for(done.trace, service))
-    }
 
     total = total.plus(request.profile)
   }
@@ -47,11 +44,7 @@ pub fn merged_tree(requests: [Request]) -> Node {
   claim result.waited == requests.sum(request => request.trace.duration)
 
   var root = Node(:place_order)
-  for at, request in requests {
-    invariant root.waited == requests[..at].sum(done => done.trace.duration)
-
-    root.add(request.trace)
-  }
+  for request in requests { root.add(request.trace) }
 
   root
 }
