@@ -14,9 +14,11 @@ fn x_of(cut: Int) -> F64 { 2.5 * F64(cut) }
 fn y_of(gain: Int) -> F64 { 100.0 - share(gain, @waited) }
 
 fn curve_points() -> Text {
-  List
-    .filled_by(@gains.size, i => "{x_of(i * cut_step).to_fixed(1)},{y_of(@gains[i]).to_fixed(1)}")
-    .join(" ")
+  points = List.filled_by(@gains.size, i => {
+    "{x_of(i * cut_step).to_fixed(1)},{y_of(@gains[i]).to_fixed(1)}"
+  })
+
+  points.join(" ")
 }
 
 pub view GainChart() {

@@ -1,5 +1,4 @@
-// The title, and the page's point in two figures: the busiest service is seldom the one to speed
-// up.
+// The title, and the page's point in two figures: the busiest service may not be worth speeding up.
 import icons { Icon }
 import ./dashboard
 import ./figures { ms }

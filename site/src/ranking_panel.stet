@@ -21,7 +21,8 @@ pub view RankingPanel() {
     <hgroup>
       <h2>"Who it waits for"</h2>
       <p>
-        "Averages per request. A pale bar is all of a service's work, and the solid part is what checkout waited for. “Can save” is the gain if that service took no time at all."
+        "Per request, as recorded. Pale is all of a service's work, and solid is what checkout "
+        "waited for. “Can save” is the gain if it took no time. Click a service to speed it up."
       </p>
     </hgroup>
     <data_table.Table

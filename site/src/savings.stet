@@ -4,8 +4,7 @@ import ./replays { Speedup, call_time, step_time }
 import ./services { Service }
 import ./traces { Call, Step, slowest }
 
-// However fast a service gets, a wait lasts as long as any parallel call that wasn't waiting for
-// it.
+// However fast a service gets, a wait can't end before a parallel call that it wasn't holding up.
 pub proof fn stops_at_the_next_slowest(
   calls: List<Call>,
   other: Call,

@@ -11,7 +11,7 @@
 .figure { text-align: end; white-space: nowrap }
 .idle strong { font-weight: 400; color: var(--muted-foreground) }
 
-@container (width < 28rem) {
+@container (width < 30rem) {
   .branch { grid-template-columns: minmax(0, 1fr) max(3rem, 100cqw - 18rem) 4.1rem }
   .each { display: none }
 }

@@ -20,7 +20,8 @@ pub view TreePanel() {
     <hgroup>
       <h2>"Where it waits"</h2>
       <p>
-        "The selected traces, merged into one call tree. Each bar is the wait per request, and is solid for the call's own work. The solid parts make up the whole request."
+        "The selected traces as recorded, merged into one call tree. Each bar is the wait per "
+        "request, and is solid for the call's own work. The solid parts make up the whole request."
       </p>
     </hgroup>
     <div>

@@ -10,6 +10,7 @@ fn figures_of(tab: BrowserTab, service: Str) -> List<Text> {
 
 test "the tree has the waits and the durations of the selected release" {
   tab = open_tab("/")
+  tab.resize(1440, 1200)
   tab.click(css(".release:nth-child(2)"))
   roots = traffic.invent(1)[..400].map(request => timed(request.trace))
   mean = mean_text(roots.sum(root => root.end), 400)
