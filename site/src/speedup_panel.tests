@@ -20,23 +20,29 @@ test "the saving, the shifts and the curve are those of the selected traces" {
   tab = open_tab("/")
   tab.type("Cut its time by", "70")
   tab.click(css(first_release))
-  requests = traffic.invent(1)[..400]
+  tab.type("Shortest duration in ms", "380")
+  requests = traffic.invent(1)[..400].filter(request => request.trace.duration >= 3800)
+  count = requests.size
   (before, after) = (with_payments_cut(requests, 0), with_payments_cut(requests, 70))
   gain = before.sum(root => root.end) - after.sum(root => root.end)
   waited = wait_for(before, :payments)
 
-  expect tab.texts(css(".saving strong")) == [mean_text(gain, 400)]
+  percent = (100.0 * F64(gain) / F64(before.sum(root => root.end))).to_fixed(1)
+  expect tab.texts(css(".saving")) == ["{mean_text(gain, count)} saved per request ({percent}%)"]
   expect tab.texts(css(".shifts li")) == [
-    "Payments −{mean_text(waited - wait_for(after, :payments), 400)}",
-    "Fraud +{mean_text(wait_for(after, :fraud) - wait_for(before, :fraud), 400)}",
-    "Database +{mean_text(wait_for(after, :database) - wait_for(before, :database), 400)}",
-    "The whole request −{mean_text(gain, 400)}",
+    "Payments −{mean_text(waited - wait_for(after, :payments), count)}",
+    "Fraud +{mean_text(wait_for(after, :fraud) - wait_for(before, :fraud), count)}",
+    "Database +{mean_text(wait_for(after, :database) - wait_for(before, :database), count)}",
+    "The whole request −{mean_text(gain, count)}",
   ]
 
   height = (100.0 - 100.0 * F64(gain) / F64(waited)).to_fixed(1)
   expect tab.attribute(css(".marker"), "cy") == height
   expect (tab.attribute(css(".curve"), "points") else "").contains(" 175.0,{height} ")
-  expect tab.is_visible("its whole wait, {mean_text(waited, 400)}")
+  expect tab.is_visible("its whole wait, {mean_text(waited, count)}")
+
+  best = before.sum(root => root.end) - with_payments_cut(requests, 100).sum(root => root.end)
+  expect tab.has_text(css("figcaption"), "An instant Payments would save {mean_text(best, count)}.")
 }
 
 test "a cut redraws the histogram from just the brushed requests" {
@@ -50,8 +56,12 @@ test "a cut redraws the histogram from just the brushed requests" {
       == "{after.count(root => root.end / 100 == bar)}"
   }
 
-  expect tab.texts(css(".percentiles .after"))[1]
-    == "→ {mean_text(after.sum(root => root.end), after.size)}"
+  times = after.map(root => root.end).sorted()
+  expect tab.texts(css(".percentiles .after")) == [
+    "→ {mean_text(times[(times.size - 1) / 2], 1)}",
+    "→ {mean_text(times.sum(), times.size)}",
+    "→ {mean_text(times[times.size - times.size / 20 - 1], 1)}",
+  ]
 
   tab.type("Cut its time by", "0")
   expect tab.count(css(".replayed, .percentiles .after, .shifts")) == 0
