@@ -86,7 +86,8 @@ view Plot() {
 
   // The scale closes in on the selection, or a tail would be too low to see. It waits for the end
   // of a drag, so that the bars don't jump about under the pointer.
-  live focus = if @drag?.has_moved == true { everything } else { dashboard.brush }
+  live shows_all = @drag?.has_moved == true or dashboard.selected.is_empty()
+  live focus = if @shows_all { everything } else { dashboard.brush }
   live tallest =
     max(@peak / most_zoom, (@replayed_heights + @heights[@focus.low..@focus.high]).max() else 0)
 

@@ -89,6 +89,8 @@ test "the scale closes in on a brush of low bars" {
   expect tab.texts(css(".peak")) == ["{heights.max() else 0} requests"]
   tab.type("Shortest duration in ms", "450")
   expect tab.texts(css(".peak")) == ["{heights[45..].max() else 0} requests (zoomed in)"]
+  tab.type("Longest duration in ms", "450")
+  expect tab.texts(css(".peak")) == ["{heights.max() else 0} requests"]
 }
 
 test "a second finger doesn't take over a drag" {

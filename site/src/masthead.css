@@ -1,5 +1,5 @@
 .masthead { display: flex; flex-wrap: wrap; align-items: center; gap: .5rem }
-hgroup { flex: 1 1 22rem }
+hgroup { flex: 1 1 18rem }
 h1 { margin: 0; font-size: 1.5rem; letter-spacing: -.02em }
 
 .finding {
