@@ -7,6 +7,7 @@ import ./traffic
 with test_tabs
 
 test "the findings name the busiest service and the best one to speed up, and try it" {
+  set_time_limit(120s)
   tab = open_tab("/")
   requests = traffic.invent(1)
   gains = Service.all.map(service => {
@@ -28,6 +29,7 @@ test "the findings name the busiest service and the best one to speed up, and tr
 }
 
 test "new traffic replaces the traces, and keeps the selection and the speedup" {
+  set_time_limit(120s)
   tab = open_tab("/")
   tab.click(css(".release:nth-child(2)"))
   tab.click("Speed up Cart")

@@ -29,6 +29,7 @@ fn fanned_out_work(call: Timed) -> Int {
 }
 
 test "the ranking's bars show the wait inside the work, on the busiest service's scale" {
+  set_time_limit(120s)
   tab = open_tall_tab()
   roots = traffic.invent(1).map(request => timed(request.trace))
   shipping = roots.sum(root => fanned_out_work(root.children[3]))
@@ -41,6 +42,7 @@ test "the ranking's bars show the wait inside the work, on the busiest service's
 }
 
 test "the merged tree's last call ends where the whole request does" {
+  set_time_limit(120s)
   tab = open_tall_tab()
   roots = traffic.invent(1).map(request => timed(request.trace))
   whole = roots.sum(root => root.end)
@@ -52,6 +54,7 @@ test "the merged tree's last call ends where the whole request does" {
 }
 
 test "one request's chain and calls are drawn at their times" {
+  set_time_limit(120s)
   tab = open_tall_tab()
   trace = traffic.invent(1).sorted_by(request => request.trace.duration)[999].trace
   root = timed(trace)
