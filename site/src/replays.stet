@@ -33,7 +33,28 @@ pub spec fn longest(times: [Int]) -> Int {
   if last > others { last } else { others }
 }
 
+// A replay has all of the recorded calls and steps, in the same order, even those that nobody waits
+// for. Only the service's own work is shorter.
+pub spec fn is_replay(replayed: Call, call: Call, speedup: Speedup) -> Bool {
+  replayed.operation == call.operation
+    and replayed.steps.size == call.steps.size
+    and every at in 0..call.steps.size {
+      is_replayed_step(replayed.steps[at], call.steps[at], call.operation.service, speedup)
+    }
+}
+
+pub spec fn is_replayed_step(replayed: Step, step: Step, owner: Service, speedup: Speedup) -> Bool {
+  match step {
+    :work(_) => replayed is :work(time) and time == step_time(step, owner, speedup)
+    :wait(calls) => replayed is :wait(others)
+      and others.size == calls.size
+      and every at in 0..calls.size { is_replay(others[at], calls[at], speedup) }
+    :send(call) => replayed is :send(other) and is_replay(other, call, speedup)
+  }
+}
+
 pub fn replay(call: Call, speedup: Speedup) -> Call {
+  claim is_replay(result, call, speedup)
   claim result.duration == call_time(call, speedup)
 
   owner = call.operation.service
@@ -44,6 +65,7 @@ pub fn replay(call: Call, speedup: Speedup) -> Call {
 }
 
 fn replay_step(step: Step, owner: Service, speedup: Speedup) -> Step {
+  claim is_replayed_step(result, step, owner, speedup)
   claim result.duration() == step_time(step, owner, speedup)
 
   match step {

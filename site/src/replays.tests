@@ -1,5 +1,5 @@
 import ./chains { critical_chain }
-import ./samples { Sketch, operations, small_order }
+import ./samples { Sketch, leaf, operations, small_order }
 
 fn with_cut(service: Service, cut: Percent) -> Int {
   replayed_duration(small_order(), Speedup { service, cut })
@@ -21,6 +21,13 @@ test "the chain moves to the call that has become the slowest" {
 test "a service that nobody waits for saves nothing" {
   expect with_cut(:shipping, 100) == 130
   expect with_cut(:email, 100) == 130
+}
+
+test "a cut of Email shortens the receipt, though nobody waits for it" {
+  faster = replay(small_order(), Speedup { service: :email, cut: 30 })
+  var steps = copy small_order().steps
+  steps[2] = :send(leaf(:send_receipt, 350))
+  expect faster.steps == steps
 }
 
 test "a speedup leaves alone the other services that it calls" {

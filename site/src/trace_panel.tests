@@ -44,6 +44,18 @@ test "a speedup replays the request, and its chain moves to another call" {
     == "{mean_text(fraud.end - fraud.start, 1)} to spare"
 }
 
+test "a cut of Email shortens its receipt, and not the request" {
+  tab = open_tab("/")
+  tab.click("Speed up Email")
+  trace = by_duration()[999].trace
+  :wait([order]) = trace.steps[6] else panic("the order is created last")
+  :send(receipt) = order.steps[2] else panic("an order sends a receipt")
+
+  expect tab.texts(css(".lane.service-email .figure"))
+    == [mean_text(receipt.duration.ceil_div(2), 1), "not waited for"]
+  expect tab.texts(css(".chain .figure")) == List.filled(2, mean_text(trace.duration, 1))
+}
+
 test "the request comes from the selection, even after that has been empty" {
   tab = open_tab("/")
   tab.type("Request by percentile", "100")
