@@ -8,7 +8,12 @@ pub const bar_width = bar_ms * ticks_per_ms
 pub type Bar = Int where 0 <= it < bar_count
 
 // The last bar takes everything that's too slow for the others.
-pub fn bar_of(duration: Ticks) -> Bar { min(duration / bar_width, bar_count - 1) }
+pub fn bar_of(duration: Ticks) -> Bar {
+  claim result * bar_width <= duration
+  claim result == bar_count - 1 or duration < (result + 1) * bar_width
+
+  min(duration / bar_width, bar_count - 1)
+}
 
 pub fn bar_heights(durations: [Ticks]) -> List<Int> {
   claim result.size == bar_count and result.sum() == durations.size

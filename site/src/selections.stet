@@ -22,6 +22,16 @@ pub fn Brush.has(self, bar: Int) -> Bool { @low <= bar < @high }
 
 // A drag that begins on a brush slides it along, and any other draws a new one.
 pub fn Brush.dragged(self, from: Bar, to: Bar) -> Brush {
+  spec slides = self != everything and @low <= from < @high
+  claim if not slides { result == Brush.across(from, to) }
+
+  // A sliding brush keeps its width, and follows the pointer until it meets an end.
+  claim if slides {
+    result.high - result.low == @high - @low
+      and (result.low - @low >= to - from or result.high == bar_count)
+      and (result.low - @low <= to - from or result.low == 0)
+  }
+
   if self == everything or not @has(from) { return Brush.across(from, to) }
   distance = (to - from).clamp(-@low, bar_count - @high)
   Brush { low: @low + distance, high: @high + distance }
@@ -36,7 +46,20 @@ pub fn Brush.words(self) -> Text {
 
 // With no release, that's all of the requests.
 pub fn in_release(requests: [Request], release: Release?) -> List<Request> {
+  claim if release is none { result == requests }
+  claim if release is some(chosen) {
+    result == requests.filter(request => request.release == chosen)
+  }
+
   requests.filter(request => release is none or release == request.release)
+}
+
+// Whether a duration is in the range that the page names. A brush that reaches the last bar has no
+// upper limit, unless it's empty.
+spec fn Brush.covers(self, duration: Int) -> Bool {
+  @low < @high
+    and duration >= @low * bar_width
+    and (@high == bar_count or duration < @high * bar_width)
 }
 
 pub fn under_brush(requests: [Request], brush: Brush) -> List<Request> {
@@ -45,6 +68,10 @@ pub fn under_brush(requests: [Request], brush: Brush) -> List<Request> {
     request.trace.duration >= brush.low * bar_width
       and (brush.high == bar_count or request.trace.duration < brush.high * bar_width)
   }
+
+  // Every request in that range is picked, once and in order.
+  claim result == requests.filter(request => brush.covers(request.trace.duration))
+  claim if brush == everything { result == requests }
 
   requests.filter(request => brush.has(bar_of(request.trace.duration)))
 }

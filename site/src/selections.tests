@@ -18,6 +18,7 @@ test "a brush picks the requests in its bars" {
   expect brushed(Brush.across(3, 2)) == [2]
   expect brushed(Brush.across(4, 99)) == [3, 4]
   expect brushed(Brush { low: 2, high: 2 }).is_empty()
+  expect brushed(Brush { low: 100, high: 100 }).is_empty()
 }
 
 test "a release picks its own requests" {
@@ -31,4 +32,11 @@ test "a brush keeps its width as it slides, and stops at the ends" {
   expect brush.dragged(29, 0) == Brush { low: 0, high: 20 }
   expect brush.dragged(10, 99) == Brush { low: 80, high: 100 }
   expect brush.dragged(30, 40) == Brush { low: 30, high: 41 }
+}
+
+test "a brush names the range that it picks" {
+  expect everything.words() == "any duration"
+  expect Brush.across(0, 98).words() == "0 to 990 ms"
+  expect Brush.across(99, 99).words() == "990 ms or more"
+  expect Brush { low: 100, high: 100 }.words() == "an empty range"
 }
