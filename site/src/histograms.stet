@@ -27,6 +27,13 @@ pub fn bar_heights(durations: [Ticks]) -> List<Int> {
 pub data Summary { mean: Int, median: Int, p95: Int }
 
 pub fn summarize(durations: [Ticks]) -> Summary? {
+  claim (result is none) == durations.is_empty()
+  claim if result is some(summary) {
+    is_average(summary.mean, durations.sum(time => Int(time)), durations.size)
+      and is_percentile(summary.median, durations, 50)
+      and is_percentile(summary.p95, durations, 95)
+  }
+
   if durations.is_empty() { return none }
   sorted = durations.sorted()
   Summary {
@@ -41,10 +48,28 @@ fn percentile(sorted: [Ticks], percent: Int) -> Ticks {
   sorted[(sorted.size * percent).ceil_div(100) - 1]
 }
 
-// Rounds a half away from zero, so that a loss reads the same as an equal gain. The average of
-// nothing is 0.
+// The average of nothing is 0.
 pub fn average(total: Int, count: Int) -> Int {
+  claim if count > 0 { is_average(result, total, count) }
+  claim if count == 0 { result == 0 }
+
   if count == 0 { return 0 }
   rounded = (2 * total.abs() + count) / (2 * count)
   if total < 0 { -rounded } else { rounded }
+}
+
+// An average is the nearest whole number. A half goes away from zero, so that a loss reads the same
+// as an equal gain.
+pub spec fn is_average(rounded: Int, total: Int, count: Int) -> Bool {
+  error = 2 * (rounded * count - total)
+  if total < 0 { -count <= error < count } else { -count < error <= count }
+}
+
+// A percentile is the shortest of the durations that has at least that percent of them at or below
+// it.
+pub spec fn is_percentile(duration: Int, durations: [Ticks], percent: Int) -> Bool {
+  shorter = durations.count(time => time < duration)
+  (any time in durations { time == duration })
+    and durations.count(time => time <= duration) * 100 >= durations.size * percent
+    and (shorter == 0 or shorter * 100 < durations.size * percent)
 }

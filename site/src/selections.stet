@@ -1,5 +1,5 @@
 // Which requests the dashboard is about.
-import ./histograms { Bar, bar_count, bar_ms, bar_of, bar_width }
+import ./histograms { Bar, bar_count, bar_ms, bar_of, bar_width, is_percentile }
 import ./releases { Release }
 import ./replays { Percent }
 import ./requests { Request }
@@ -78,6 +78,16 @@ pub fn under_brush(requests: [Request], brush: Brush) -> List<Request> {
 
 // Returns the request at a percentile of duration, by the nearest rank as the summary does.
 pub fn at_percentile(requests: [Request], percent: Percent) -> Request? {
+  claim (result is none) == requests.is_empty()
+  claim if result is some(chosen) {
+    requests.has(chosen)
+      and is_percentile(
+        chosen.trace.duration,
+        requests.map(request => request.trace.duration),
+        percent,
+      )
+  }
+
   if requests.is_empty() { return none }
   rank = max(1, (requests.size * percent).ceil_div(100))
   requests.sorted_by(request => request.trace.duration)[rank - 1]

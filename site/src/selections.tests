@@ -40,3 +40,11 @@ test "a brush names the range that it picks" {
   expect Brush.across(99, 99).words() == "990 ms or more"
   expect Brush { low: 100, high: 100 }.words() == "an empty range"
 }
+
+test "the close-up goes by the nearest rank, whatever order the requests are in" {
+  requests = four_requests().reversed()
+  percents: List<Percent> = [0, 25, 26, 50, 51, 100]
+  expect percents.filter_map(percent => at_percentile(requests, percent)?.number)
+    == [1, 1, 2, 2, 3, 4]
+  expect at_percentile([], 50) is none
+}
