@@ -1,8 +1,8 @@
 // Adds up where the time of some requests went, service by service.
 import ./chains { critical_chain, waited_for, time_in }
-import ./replays { Speedup, replayed_duration }
+import ./replays { Speedup, replayed_duration, saved_by }
 import ./services { Service }
-import ./traces { Call }
+import ./traces { Call, Step }
 
 const service_count = Service.all.size
 
@@ -28,6 +28,10 @@ pub fn Profile.empty() -> Profile {
 pub fn Profile.new(trace: Call) -> Profile {
   claim result.requests == 1 and result.duration == trace.duration
   claim every service: Service { result.waited_on(service) == waited_for(trace, service) }
+  claim every service: Service { result.work_of(service) == work_in(trace, service) }
+  claim every service: Service {
+    result.best_gain(service) == saved_by(trace, Speedup { service, cut: 100 })
+  }
 
   var busy = zeros()
   add_work(edit busy, trace)
@@ -41,6 +45,8 @@ pub fn Profile.plus(self, other: Profile) -> Profile {
   claim result.duration == @duration + other.duration
   claim every service: Service {
     result.waited_on(service) == @waited_on(service) + other.waited_on(service)
+      and result.work_of(service) == @work_of(service) + other.work_of(service)
+      and result.best_gain(service) == @best_gain(service) + other.best_gain(service)
   }
 
   Profile {
@@ -72,8 +78,25 @@ pub fn waits(trace: Call) -> List<Int> {
   totals
 }
 
+// All of a service's own work in a trace, whether or not anybody waited for it.
+pub spec fn work_in(call: Call, service: Service) -> Int {
+  call.steps.sum(step => work_in_step(step, call.operation.service, service))
+}
+
+pub spec fn work_in_step(step: Step, owner: Service, service: Service) -> Int {
+  match step {
+    :work(time) => if owner == service { time } else { 0 }
+    :wait(calls) => calls.sum(call => work_in(call, service))
+    :send(call) => work_in(call, service)
+  }
+}
+
 fn add_work(edit totals: List<Int>, call: Call) {
+  proved require totals.size == service_count
   claim totals.size == old totals.size
+  claim every service: Service {
+    totals[Int(service)] == (old totals)[Int(service)] + work_in(call, service)
+  }
 
   for step in call.steps {
     match step {

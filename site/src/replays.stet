@@ -23,6 +23,11 @@ pub spec fn step_time(step: Step, owner: Service, speedup: Speedup) -> Int {
   }
 }
 
+// How much sooner a call ends when it's replayed.
+pub spec fn saved_by(call: Call, speedup: Speedup) -> Int {
+  call.duration - call_time(call, speedup)
+}
+
 pub spec fn longest(times: [Int]) -> Int {
   claim result >= 0 and every time in times { time <= result }
   claim result == 0 or any time in times { time == result }

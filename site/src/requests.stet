@@ -1,8 +1,9 @@
 // A request is a trace, with what the dashboard needs to know about it.
 import ./chains { waited_for }
 import ./merging { Node }
-import ./profiles { Profile }
+import ./profiles { Profile, work_in }
 import ./releases { Release }
+import ./replays { Speedup, saved_by }
 import ./services { Service }
 import ./traces { Call }
 
@@ -16,6 +17,10 @@ pub type Request {
 }
   claim @profile.requests == 1 and @profile.duration == @trace.duration
   claim every service: Service { @profile.waited_on(service) == waited_for(@trace, service) }
+  claim every service: Service { @profile.work_of(service) == work_in(@trace, service) }
+  claim every service: Service {
+    @profile.best_gain(service) == saved_by(@trace, Speedup { service, cut: 100 })
+  }
 
 pub fn Request.new(number: Int, release: Release, take trace: Call) -> Request {
   profile = Frozen.of(Profile(trace))
@@ -27,6 +32,16 @@ pub fn profile_of(requests: [Request]) -> Profile {
   claim result.duration == requests.sum(request => request.trace.duration)
   claim every service: Service {
     result.waited_on(service) == requests.sum(request => waited_for(request.trace, service))
+  }
+
+  claim every service: Service {
+    result.work_of(service) == requests.sum(request => work_in(request.trace, service))
+  }
+
+  // "Can save" is just what replaying these requests with a whole cut saves.
+  claim every service: Service {
+    result.best_gain(service)
+      == requests.sum(request => saved_by(request.trace, Speedup { service, cut: 100 }))
   }
 
   var total = Profile.empty()
