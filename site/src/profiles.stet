@@ -1,6 +1,7 @@
 // Adds up where the time of some requests went, service by service.
-import ./chains { critical_chain, waited_for, time_in }
+import ./chains { critical_chain, waited_for, waited_for_in_step, time_in }
 import ./replays { Speedup, replayed_duration, saved_by }
+import ./savings { never_slower, saves_at_most_its_share }
 import ./services { Service }
 import ./traces { Call, Step }
 
@@ -20,6 +21,9 @@ pub type Profile {
     and @gain.size == service_count
   // All of the requests' time is put down to some service, and none of it twice.
   claim @waited.sum() == @duration
+  // Nobody is promised more than they were waited for, or waited for longer than they worked.
+  claim every at in 0..service_count { 0 <= @gain[at] <= @waited[at] <= @busy[at] }
+  claim @requests >= 0
 
 pub fn Profile.empty() -> Profile {
   Profile { requests: 0, duration: 0, waited: zeros(), busy: zeros(), gain: zeros() }
@@ -31,6 +35,17 @@ pub fn Profile.new(trace: Call) -> Profile {
   claim every service: Service { result.work_of(service) == work_in(trace, service) }
   claim every service: Service {
     result.best_gain(service) == saved_by(trace, Speedup { service, cut: 100 })
+  }
+
+  prove every service: Service {
+    0
+      <= saved_by(trace, Speedup { service, cut: 100 })
+      <= waited_for(trace, service)
+      <= work_in(trace, service)
+  } by {
+    never_slower(trace, Speedup { service, cut: 100 })
+    saves_at_most_its_share(trace, Speedup { service, cut: 100 })
+    waits_only_for_work(trace, service)
   }
 
   var busy = zeros()
@@ -62,6 +77,12 @@ pub fn Profile.waited_on(self, service: Service) -> Int { @waited[Int(service)] 
 pub fn Profile.work_of(self, service: Service) -> Int { @busy[Int(service)] }
 pub fn Profile.best_gain(self, service: Service) -> Int { @gain[Int(service)] }
 
+pub proof fn waits_add_up(profile: Profile) {
+  claim Service.all.sum(service => profile.waited_on(service)) == profile.duration
+
+  prove Service.all.map(service => profile.waited_on(service)) == profile.waited
+}
+
 // Returns each service's time on the trace's critical chain.
 pub fn waits(trace: Call) -> List<Int> {
   claim result.size == service_count and result.sum() == trace.duration
@@ -88,6 +109,22 @@ pub spec fn work_in_step(step: Step, owner: Service, service: Service) -> Int {
     :work(time) => if owner == service { time } else { 0 }
     :wait(calls) => calls.sum(call => work_in(call, service))
     :send(call) => work_in(call, service)
+  }
+}
+
+proof fn waits_only_for_work(call: Call, service: Service) {
+  claim 0 <= waited_for(call, service) <= work_in(call, service)
+
+  owner = call.operation.service
+  prove every step in call.steps {
+    0 <= waited_for_in_step(step, owner, service) <= work_in_step(step, owner, service)
+  } by {
+    if step is :send(child) { waits_only_for_work(child, service) }
+    if step is :wait(calls) {
+      prove every child in calls { 0 <= waited_for(child, service) <= work_in(child, service) } by {
+        waits_only_for_work(child, service)
+      }
+    }
   }
 }
 

@@ -1,7 +1,7 @@
 // Ranks the services by how long some requests waited for them.
 import fields
-import ./histograms { average }
-import ./profiles { Profile }
+import ./histograms { average, is_average }
+import ./profiles { Profile, waits_add_up }
 import ./services { Service }
 
 // The times are averages for one request.
@@ -13,6 +13,23 @@ pub fn rank(profile: Profile) -> List<Rank> {
   claim result.size == if profile.requests == 0 { 0 } else { Service.all.size }
   claim every i in 1..result.size { result[i - 1].waited >= result[i].waited }
 
+  // Each service has just one row, with its own three figures.
+  claim if profile.requests > 0 { is_permutation(result.map(row => row.service), Service.all) }
+  claim every row in result {
+    is_average(row.waited, profile.waited_on(row.service), profile.requests)
+      and is_average(row.work, profile.work_of(row.service), profile.requests)
+      and is_average(row.gain, profile.best_gain(row.service), profile.requests)
+  }
+
+  // Even once it's rounded, no row promises more than its wait, or has more wait than work.
+  claim every row in result { 0 <= row.gain <= row.waited <= row.work }
+
+  // The waits add up to the average request, but for half a tick of rounding in each row.
+  claim if profile.requests > 0 {
+    2 * (result.sum(row => row.waited) * profile.requests - profile.duration).abs()
+      <= result.size * profile.requests
+  }
+
   if profile.requests == 0 { return [] }
   rows = Service.all.map(service => Rank {
     service,
@@ -21,5 +38,20 @@ pub fn rank(profile: Profile) -> List<Rank> {
     gain: average(profile.best_gain(service), profile.requests),
   })
 
+  proof waits_add_up(profile)
+  proof rounding_adds_up(rows, profile)
+  prove rows.sum(row => profile.waited_on(row.service)) == profile.duration
   rows.sorted_by(row => -row.waited)
+}
+
+proof fn rounding_adds_up(rows: [Rank], profile: Profile) {
+  require every row in rows {
+    is_average(row.waited, profile.waited_on(row.service), profile.requests)
+  }
+
+  spec exact = rows.sum(row => profile.waited_on(row.service))
+  claim 2 * (rows.sum(row => row.waited) * profile.requests - exact).abs()
+    <= rows.size * profile.requests
+
+  if rows.size > 0 { rounding_adds_up(rows[..rows.size - 1], profile) }
 }
