@@ -1,6 +1,6 @@
 // A request is a trace, with what the dashboard needs to know about it.
 import ./chains { waited_for }
-import ./merging { Node }
+import ./merging { Branch, Node, are_end_to_end, solid_time }
 import ./profiles { Profile, work_in }
 import ./releases { Release }
 import ./replays { Speedup, saved_by }
@@ -55,8 +55,23 @@ pub fn profile_of(requests: [Request]) -> Profile {
   total
 }
 
-pub fn merged_tree(requests: [Request]) -> Node {
+// Returns the rows that the page draws for the merged tree.
+pub fn merged_branches(requests: [Request]) -> List<Branch> {
+  // The solid parts make up the whole request, and give each service the same wait as the ranking.
+  claim result.sum(row => row.own) == requests.sum(request => request.trace.duration)
+  claim are_end_to_end(result, 0, requests.sum(request => request.trace.duration))
+  claim every service: Service {
+    solid_time(result, service) == requests.sum(request => waited_for(request.trace, service))
+  }
+
+  merged_tree(requests).branches()
+}
+
+fn merged_tree(requests: [Request]) -> Node {
   claim result.waited == requests.sum(request => request.trace.duration)
+  claim every service: Service {
+    result.waited_on(service) == requests.sum(request => waited_for(request.trace, service))
+  }
 
   var root = Node(:place_order)
   for request in requests { root.add(request.trace) }

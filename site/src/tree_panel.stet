@@ -4,10 +4,10 @@ import ./dashboard
 import ./figures { ms, share }
 import ./histograms { average }
 import ./merging { Branch }
-import ./requests { merged_tree }
+import ./requests { merged_branches }
 import ./service_name { OperationName }
 
-live branches = merged_tree(dashboard.selected).branches()
+live branches = merged_branches(dashboard.selected)
 
 pub view TreePanel() {
   live calls = @branches.map(branch => CallRow {
