@@ -1,4 +1,4 @@
-import ./samples { Kind, Sketch, operations, small_order }
+import ./samples { Kind, Sketch, leaf, operations, small_order }
 
 fn two_orders() -> List<Request> {
   [Request(1, :baseline, small_order()), Request(2, :baseline, small_order())]
@@ -8,6 +8,15 @@ test "the gain levels off where Shipping becomes the slowest" {
   gains = Gains(two_orders(), :pricing).curve(two_orders())
   expect gains[..9] == [0, 4, 10, 14, 20, 24, 30, 34, 40]
   expect gains[9..] == List.filled(12, 40)
+}
+
+test "the curve is of just the selected requests" {
+  all = two_orders()
+    + [Request(3, :baseline, Call(:place_order, [:wait([leaf(:quote_prices, 200)])]))]
+  gains = Gains(all, :pricing)
+  expect gains.curve(all[2..]) == List.filled_by(21, step => 10 * step)
+  expect gains.curve(all[1..])[20] == 220
+  expect gains.curve([]) == List.filled(21, 0)
 }
 
 test "the wait moves to Shipping, and off the Database that Pricing called" {

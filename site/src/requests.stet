@@ -27,6 +27,10 @@ pub fn Request.new(number: Int, release: Release, take trace: Call) -> Request {
   Request { number, release, trace: Frozen.of(trace), profile }
 }
 
+pub fn are_numbered_in_order(requests: [Request]) -> Bool {
+  every at, request in requests { request.number == at + 1 }
+}
+
 pub fn profile_of(requests: [Request]) -> Profile {
   claim result.requests == requests.size
   claim result.duration == requests.sum(request => request.trace.duration)

@@ -1,7 +1,7 @@
 // Invents the requests that a shop's checkout might have served. Times here are in milliseconds.
 import random
 import ./releases { Release }
-import ./requests { Request }
+import ./requests { Request, are_numbered_in_order }
 import ./services { Operation }
 import ./traces { Call, Step, ticks_per_ms }
 
@@ -9,6 +9,10 @@ pub const requests_per_release = 400
 
 // The same seed always gives the same requests.
 pub fn invent(seed: Int, per_release: Size = requests_per_release) -> List<Request> {
+  // The gain curve finds a request by its number, and the merged tree has just one root.
+  claim are_numbered_in_order(result)
+  claim every request in result { request.trace.operation == :place_order }
+
   var requests = List<Request>()
   for release in Release.all {
     for _ in 0..per_release {
