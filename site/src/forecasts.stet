@@ -1,6 +1,6 @@
 // What a speedup would do to a whole selection of requests.
 import ./chains { waited_for }
-import ./profiles { waits }
+import ./profiles { waits, waits_add_up }
 import ./replays { Percent, Speedup, call_time, replay, replayed_duration, saved_by }
 import ./requests { Request, are_numbered_in_order, profile_of }
 import ./savings { deeper_is_no_worse, never_slower, saves_at_most_its_share }
@@ -132,15 +132,62 @@ pub proof fn curve_is_under_its_line(selected: [Request], service: Service, step
 // How much longer the requests wait for a service after a speedup, in total.
 pub data Shift { key service: Service, change: Int }
 
+spec fn change_in_wait(requests: [Request], speedup: Speedup, service: Service) -> Int {
+  requests.sum(request => waited_for(replay(request.trace, speedup), service))
+    - requests.sum(request => waited_for(request.trace, service))
+}
+
+spec fn change_in_duration(requests: [Request], speedup: Speedup) -> Int {
+  requests.sum(request => call_time(request.trace, speedup))
+    - requests.sum(request => request.trace.duration)
+}
+
 // Returns the service that was sped up, and then those that take its place on the chains, with the
 // largest first.
 pub fn shifts(requests: [Request], speedup: Speedup) -> List<Shift> {
+  claim every shift in result {
+    shift.change == change_in_wait(requests, speedup, shift.service)
+  }
+
+  claim every service in Service.all {
+    if service == speedup.service or change_in_wait(requests, speedup, service) != 0 {
+      any shift in result { shift.service == service }
+    }
+  }
+
+  // The shifts add up exactly to the change in the requests' durations.
+  claim result.sum(shift => shift.change) == change_in_duration(requests, speedup)
+
+  var found = all_shifts(requests, speedup)
+  found.retain(shift => shift.change != 0 or shift.service == speedup.service)
+  found.sorted_by(shift => (shift.service != speedup.service, -shift.change))
+}
+
+fn all_shifts(requests: [Request], speedup: Speedup) -> List<Shift> {
+  claim result.size == Service.all.size
+  claim every at, shift in result {
+    shift.service == Service.all[at]
+      and shift.change == change_in_wait(requests, speedup, shift.service)
+  }
+
+  claim result.sum(shift => shift.change) == change_in_duration(requests, speedup)
+
   recorded = profile_of(requests)
+  proof waits_add_up(recorded)
   var found = Service.all.map(service => Shift { service, change: -recorded.waited_on(service) })
-  for request in requests {
+  for count, request in requests {
+    invariant found.size == Service.all.size
+    invariant every at, shift in found {
+      shift.service == Service.all[at]
+        and shift.change + recorded.waited_on(shift.service)
+          == requests[..count].sum(done => waited_for(replay(done.trace, speedup), shift.service))
+    }
+
+    invariant found.sum(shift => shift.change) + recorded.duration
+      == requests[..count].sum(done => call_time(done.trace, speedup))
+
     for at, time in waits(replay(request.trace, speedup)) { found[at].change += time }
   }
 
-  found.retain(shift => shift.change != 0 or shift.service == speedup.service)
-  found.sorted_by(shift => (shift.service != speedup.service, -shift.change))
+  found
 }

@@ -27,6 +27,11 @@ test "the wait moves to Shipping, and off the Database that Pricing called" {
   ]
 }
 
+test "a service that nobody waits for is still listed, with no change" {
+  expect shifts(two_orders(), Speedup { service: :email, cut: 100 })
+    == [Shift { service: :email, change: 0 }]
+}
+
 test "the shifts add up to the change in duration" (sketch: Sketch, kind: Kind, cut: Percent) {
   one = [Request(1, :baseline, sketch.call())]
   speedup = Speedup { service: operations[kind].service, cut }
