@@ -1,6 +1,7 @@
 // What a speedup can and can't save, proved for every trace. Nothing here runs.
 import ./chains { waited_for, waited_for_in_step }
-import ./replays { Speedup, call_time, step_time }
+import ./profiles { work_in, work_in_step }
+import ./replays { Speedup, call_time, is_replay, step_time }
 import ./services { Service }
 import ./traces { Call, Step, slowest }
 
@@ -68,6 +69,47 @@ pub proof fn deeper_is_no_worse(call: Call, light: Speedup, deep: Speedup) {
     if step is :wait(calls) {
       prove every child in calls { call_time(child, deep) <= call_time(child, light) } by {
         deeper_is_no_worse(child, light, deep)
+      }
+    }
+  }
+}
+
+// A replay leaves every other service's work as it was.
+pub proof fn spares_other_services(replayed: Call, call: Call, speedup: Speedup, other: Service) {
+  require is_replay(replayed, call, speedup) and other != speedup.service
+  claim work_in(replayed, other) == work_in(call, other)
+
+  owner = call.operation.service
+  prove every at, step in call.steps {
+    work_in_step(replayed.steps[at], owner, other) == work_in_step(step, owner, other)
+  } by {
+    if step is :send(sent) and replayed.steps[at] is :send(resent) {
+      spares_other_services(resent, sent, speedup, other)
+    }
+
+    if step is :wait(calls) and replayed.steps[at] is :wait(replays) {
+      prove every i in 0..calls.size { work_in(replays[i], other) == work_in(calls[i], other) } by {
+        spares_other_services(replays[i], calls[i], speedup, other)
+      }
+    }
+  }
+}
+
+// A whole cut leaves none of the service's work, even in a call that nobody waits for.
+pub proof fn leaves_no_work(replayed: Call, call: Call, speedup: Speedup) {
+  require is_replay(replayed, call, speedup) and speedup.cut == 100
+  claim work_in(replayed, speedup.service) == 0
+
+  prove every at, step in call.steps {
+    work_in_step(replayed.steps[at], call.operation.service, speedup.service) == 0
+  } by {
+    if step is :send(sent) and replayed.steps[at] is :send(resent) {
+      leaves_no_work(resent, sent, speedup)
+    }
+
+    if step is :wait(calls) and replayed.steps[at] is :wait(replays) {
+      prove every i in 0..calls.size { work_in(replays[i], speedup.service) == 0 } by {
+        leaves_no_work(replays[i], calls[i], speedup)
       }
     }
   }
