@@ -17,8 +17,13 @@ pub data Span {
   holdups: List<(Int, Int)> = [],
 }
 
+spec fn Span.solid_time(self) -> Int { @holdups.sum(((start, end)) => end - start) }
+
 // Each call comes before the calls that it makes.
 pub fn timeline(trace: Call) -> List<Span> {
+  // The solid pieces add up exactly to the request's duration.
+  claim result.sum(span => span.solid_time()) == trace.duration
+
   root = Span {
     id: "request",
     parent: none,
@@ -32,14 +37,25 @@ pub fn timeline(trace: Call) -> List<Span> {
 }
 
 fn spans_from(take span: Span, call: Call) -> List<Span> {
+  proved require span.holdups.is_empty()
+  spec is_critical = (old span).standing == :critical
+  claim result.sum(row => row.solid_time()) == if is_critical { call.duration } else { 0 }
+
   var below = List<Span>(), now = span.start
   for number, step in call.steps {
+    invariant span.solid_time() + below.sum(row => row.solid_time())
+      == if is_critical { call.steps[..number].sum(done => done.duration()) } else { 0 }
+
     end = now + step.duration()
     if step is :work(_) and span.standing == :critical and now < end {
       span.holdups.push((now, end))
     }
 
-    for at, (child, standing) in calls_of(step, span.standing) {
+    calls = calls_of(step, span.standing)
+    spec earlier = below.sum(row => row.solid_time())
+    for at, (child, standing) in calls {
+      invariant below.sum(row => row.solid_time()) == earlier + critical_time(calls[..at])
+
       id = "{span.id}/{number}.{at}"
       below.append(
         spans_from(
@@ -62,7 +78,14 @@ fn spans_from(take span: Span, call: Call) -> List<Span> {
   [span] + below
 }
 
+spec fn critical_time(calls: [(Call, Standing)]) -> Int {
+  calls.sum(((call, standing)) => if standing == :critical { call.duration } else { 0 })
+}
+
 fn calls_of(step: Step, caller: Standing) -> List<(Call, Standing)> {
+  claim critical_time(result)
+    == if caller == :critical and step is :wait(_) { step.duration() } else { 0 }
+
   match step {
     :work(_) => []
     :send(call) => [(call, :unawaited)]

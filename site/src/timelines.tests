@@ -26,3 +26,36 @@ test "the holdups are just the pieces of the critical chain" (sketch: Sketch) {
   expect holdups.sorted_by(holdup => holdup.0)
     == critical_chain(sketch.call()).map(piece => (Int(piece.start), Int(piece.end), piece.service))
 }
+
+// Adds work to the end of one call. `to_skip` counts down to it, in the order of the rows.
+fn slowed(call: Call, edit to_skip: Int, delay: Int) -> Call {
+  is_chosen = to_skip == 0
+  to_skip -= 1
+  var steps = copy call.steps
+  for at, step in call.steps {
+    if step is :send(sent) { steps[at] = :send(slowed(sent, edit to_skip, delay)) }
+    if step is :wait(calls) {
+      steps[at] = :wait(calls.map(child => slowed(child, edit to_skip, delay)))
+    }
+  }
+
+  if is_chosen { steps.push(:work(delay)) }
+  Call(call.operation, steps)
+}
+
+fn time_lost(trace: Call, row: Int, delay: Int) -> Int {
+  var to_skip = row
+  slowed(trace, edit to_skip, delay).duration - trace.duration
+}
+
+test "a call can use up its time to spare, and one tick more delays the request" (sketch: Sketch) {
+  trace = sketch.call()
+  for row, span in timeline(trace) {
+    match span.standing {
+      :critical => expect time_lost(trace, row, 1) == 1
+      :spare(time) =>
+        expect (time_lost(trace, row, time), time_lost(trace, row, time + 1)) == (0, 1)
+      :unawaited => expect time_lost(trace, row, trace.duration + 1) == 0
+    }
+  }
+}
