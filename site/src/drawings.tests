@@ -19,6 +19,7 @@ fn expect_bars(tab: BrowserTab, row: Str, bar: Str, times: [(Int, Int)], scale: 
 fn open_tall_tab() -> BrowserTab {
   tab = open_tab("/")
   tab.resize(1440, 2200)
+  tab.set_reduced_motion(true)  // Otherwise a bar could be measured while it's still sliding.
   tab
 }
 
@@ -51,6 +52,20 @@ test "the merged tree's last call ends where the whole request does" {
 
   expect_bars(tab, ".branch.service-orders", ".pale", [(start, whole)], whole)
   expect_bars(tab, ".branch.service-orders", ".solid", [(start, start + own)], whole)
+}
+
+test "the merged tree's solid parts fill the track, for a selection too" {
+  set_time_limit(120s)
+  tab = open_tall_tab()
+  tab.click("Slow tail")
+  track = tab.bounding_box(css(".branch.service-checkout .track"))
+  var edge = track.x
+  for solid in tab.bounding_boxes(css(".branch .solid")) {
+    expect (solid.x - edge).abs() < 0.5
+    edge = solid.x + solid.width
+  }
+
+  expect (edge - track.x - track.width).abs() < 0.5
 }
 
 test "one request's chain and calls are drawn at their times" {

@@ -1,3 +1,4 @@
+import ./model { Merged, merged_by_path, timed }
 import ./profiles { waits }
 import ./samples { Sketch, leaf, small_order }
 import ./services { Service }
@@ -29,5 +30,26 @@ test "the tree and the ranking blame each service for the same time" (sketches: 
   for service in Service.all {
     in_tree = root.branches().filter(row => row.operation.service == service).sum(row => row.own)
     expect in_tree == traces.sum(trace => waits(trace)[Int(service)])
+  }
+}
+
+fn id_of(path: [Operation]) -> Text { path.map(operation => operation.name).join("/") }
+
+test "each path has one row, under its caller's, with the figures that timestamps give" (
+  sketches: List<Sketch>,
+) {
+  var root = Node(:place_order)
+  traces = sketches.map(sketch => Call(:place_order, sketch.call().steps))
+  for trace in traces { root.add(trace) }
+  rows = root.branches()
+  expected = merged_by_path(traces.map(trace => timed(trace)))
+
+  expect rows.size == expected.size
+  for path, merged in expected {
+    row = rows.first_where(found => found.id == id_of(path)) else panic("each path has a row")
+    expect row.operation == path.last()
+    expect (row.parent else "") == id_of(path[..path.size - 1])
+    expect Merged { calls: row.calls, elapsed: row.elapsed, waited: row.waited, own: row.own }
+      == merged
   }
 }

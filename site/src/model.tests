@@ -6,25 +6,46 @@ import ./samples { Kind, Sketch, operations }
 import ./services { Operation, Service }
 import ./traces { Call }
 
-// `children` are the calls that it waited for.
-pub data Timed { operation: Operation, start: Int, end: Int, children: List<Timed> }
-pub data Blame { operation: Operation, start: Int, end: Int }
+// `children` are the calls that it waited for, and `sent` are the rest. `path` names the operations
+// from the root down to this one.
+pub data Timed {
+  operation: Operation,
+  path: List<Operation>,
+  start: Int,
+  end: Int,
+  children: List<Timed>,
+  sent: List<Timed>,
+}
+
+pub data Blame { operation: Operation, path: List<Operation>, start: Int, end: Int }
 
 pub const unchanged = Speedup { service: :checkout, cut: 0 }
 
-pub fn timed(call: Call, speedup: Speedup = unchanged, start: Int = 0) -> Timed {
+pub fn timed(
+  call: Call,
+  speedup: Speedup = unchanged,
+  start: Int = 0,
+  callers: [Operation] = [],
+) -> Timed {
+  path = callers + [call.operation]
   cut = if call.operation.service == speedup.service { speedup.cut } else { 0 }
-  var now = start, children = List<Timed>()
+  var now = start, children = List<Timed>(), sent = List<Timed>()
   for step in call.steps {
     if step is :work(time) { now += (time * (100 - cut)).ceil_div(100) }
+    if step is :send(child) { sent.push(timed(child, speedup, now, path)) }
     if step is :wait(calls) {
-      children.append(calls.map(child => timed(child, speedup, now)))
+      children.append(calls.map(child => timed(child, speedup, now, path)))
     }
 
     for child in children { now = max(now, child.end) }
   }
 
-  Timed { operation: call.operation, start, end: now, children }
+  Timed { operation: call.operation, path, start, end: now, children, sent }
+}
+
+// Returns this call and all of those below it.
+pub fn Timed.calls(self) -> List<Timed> {
+  [self] + (@children + @sent).flat_map(child => child.calls())
 }
 
 // Walks back from the end, each time into the child that ended most recently.
@@ -34,17 +55,39 @@ pub fn Timed.blames(self) -> List<Blame> {
     ended = @children.filter(child => child.start < child.end <= now)
     latest = ended.sorted_by(child => -child.end)
     if latest.is_empty() { break }
-    found =
-      latest[0].blames() + [Blame { operation: @operation, start: latest[0].end, end: now }] + found
+    found = latest[0].blames()
+      + [Blame { operation: @operation, path: @path, start: latest[0].end, end: now }]
+      + found
     now = latest[0].start
   }
 
-  found.insert(0, Blame { operation: @operation, start: @start, end: now })
+  found.insert(0, Blame { operation: @operation, path: @path, start: @start, end: now })
   found.filter(blame => blame.start < blame.end)
 }
 
 pub fn time_of(blames: [Blame], service: Service) -> Int {
   blames.filter(blame => blame.operation.service == service).sum(blame => blame.end - blame.start)
+}
+
+// What the merged tree should say about the calls at one path.
+pub data Merged { calls: Int, elapsed: Int, waited: Int, own: Int }
+
+pub fn merged_by_path(roots: [Timed]) -> Map<List<Operation>, Merged> {
+  calls = roots.flat_map(root => root.calls())
+  blames = roots.flat_map(root => root.blames())
+  var found = Map<List<Operation>, Merged>()
+  for path in Set.of(calls.map(call => call.path)) {
+    here = calls.filter(call => call.path == path)
+    below = blames.filter(blame => blame.path.size >= path.size and blame.path[..path.size] == path)
+    found[path] = Merged {
+      calls: here.size,
+      elapsed: here.sum(call => call.end - call.start),
+      waited: below.sum(blame => blame.end - blame.start),
+      own: below.filter(blame => blame.path == path).sum(blame => blame.end - blame.start),
+    }
+  }
+
+  found
 }
 
 // Writes an average that's under a second, as the page should.

@@ -1,5 +1,5 @@
 import test_tabs { BrowserTab, css, open_tab }
-import ./model { mean_text, time_of, timed }
+import ./model { mean_text, merged_by_path, time_of, timed }
 import ./traffic
 
 with test_tabs
@@ -27,6 +27,38 @@ test "the tree has the waits and the durations of the selected release" {
   carriers = roots.flat_map(root => root.children[3].children)
   expect figures_of(tab, "shipping")[3]
     == mean_text(carriers.sum(call => call.end - call.start), 800)
+}
+
+test "every row of a brushed release's tree has its own depth and figures" {
+  tab = open_tab("/")
+  tab.resize(1440, 1200)
+  tab.click(css(".release:last-child"))
+  tab.type("Shortest duration in ms", "550")
+  roots =
+    traffic.invent(1)[1600..].map(request => timed(request.trace)).filter(root => root.end >= 5500)
+  var expected = List<(Int, Text, Text, Text)>(), shown = List<(Int, Text, Text, Text)>()
+  for path, merged in merged_by_path(roots) {
+    operation = path[path.size - 1]
+    name = "{operation.service.label} {operation.label}"
+    expected.push(
+      (
+        path.size,
+        name,
+        mean_text(merged.waited, roots.size),
+        mean_text(merged.elapsed, merged.calls),
+      )
+    )
+  }
+
+  for depth in 1..=3 {
+    row = "[aria-level='{depth}'] .branch"
+    (waits, durations) = (tab.texts(css("{row} strong")), tab.texts(css("{row} .each")))
+    for at, name in tab.texts(css("{row} .operation-name")) {
+      shown.push((depth, name, waits[at], durations[at]))
+    }
+  }
+
+  expect shown.sorted() == expected.sorted()
 }
 
 test "the tree empties with the selection, and comes back open" {
