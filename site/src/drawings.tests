@@ -1,6 +1,8 @@
 // Measures the bars in a real browser, and compares them with the model's times.
 import test_tabs { BrowserTab, css, open_tab }
 import ./model { Timed, mean_text, time_of, timed }
+import ./replays { Speedup }
+import ./services { Service }
 import ./traffic
 
 with test_tabs
@@ -90,4 +92,60 @@ test "one request's chain and calls are drawn at their times" {
     scale,
   )
   expect_bars(tab, ".lane.service-fraud", ".pale", [(fraud.start, fraud.end)], scale)
+}
+
+test "a replay's chain and calls are drawn at their new times, on the recorded scale" {
+  set_time_limit(120s)
+  tab = open_tall_tab()
+  tab.click("Speed up Database")
+  trace = traffic.invent(1).sorted_by(request => request.trace.duration)[999].trace
+  (before, after) = (timed(trace), timed(trace, Speedup { service: :database, cut: 50 }))
+  scale = before.children[7].sent[0].end
+  (order, receipt) = (after.children[7], after.children[7].sent[0])
+
+  expect_bars(
+    tab,
+    ".chain:first-child",
+    ".bar",
+    before.blames().map(blame => (blame.start, blame.end)),
+    scale,
+  )
+  expect_bars(
+    tab,
+    ".chain + .chain",
+    ".bar",
+    after.blames().map(blame => (blame.start, blame.end)),
+    scale,
+  )
+  expect_bars(
+    tab,
+    ".lane.service-orders",
+    ".solid",
+    order.blames()
+      .filter(blame => blame.operation == :create_order)
+      .map(blame => (blame.start, blame.end)),
+    scale,
+  )
+  expect_bars(tab, ".lane.service-email", ".pale", [(receipt.start, receipt.end)], scale)
+  expect tab.texts(css(".call-rows .lane .figure:not(.standing)")).sorted()
+    == after.calls().map(call => mean_text(call.end - call.start, 1)).sorted()
+
+  // The dotted line is where the request now ends.
+  whole = tab.bounding_box(css(".lane.service-checkout .pale"))
+  expect (tab.bounding_box(css(".lane.service-email .response")).x - whole.x - whole.width).abs()
+    < 0.5
+}
+
+test "a release's card shows each service's wait, on the slowest release's scale" {
+  set_time_limit(120s)
+  tab = open_tall_tab()
+  requests = traffic.invent(1)
+  blames = requests[..400].flat_map(request => timed(request.trace).blames())
+  slowest = requests[1200..1600].sum(request => request.trace.duration)
+
+  track = tab.bounding_box(css(".release:nth-child(2) .waits"))
+  for service in Service.all.filter(waited => time_of(blames, waited) > 0) {
+    bar = tab.bounding_box(css(".release:nth-child(2) .service-{service.name}"))
+    expect (bar.width - track.width * F64(time_of(blames, service)) / F64(slowest)).abs() < 0.5
+  }
 }
