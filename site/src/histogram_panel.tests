@@ -83,6 +83,23 @@ test "the slow tail begins at the bar with the 95th percentile" {
   expect selection(tab) == "2,000 of 2,000 requests, any duration"
 }
 
+test "a release has its own bars and its own slow tail, and the brush is drawn over that" {
+  tab = open_tab("/")
+  tab.click(css(".release:nth-child(2)"))
+  tab.click("Slow tail")
+  times = traffic.invent(1)[..400].map(request => Int(request.trace.duration)).sorted()
+  first_bar = times[379] / 100
+
+  picked = times.count(time => time / 100 >= first_bar)
+  expect selection(tab) == "{picked} of 400 requests, {first_bar * 10} ms or more"
+  expect tab.attribute(css(".recorded[x='40']"), "height")
+    == "{times.count(time => time / 100 == 40)}"
+
+  (whole, brush) = (tab.bounding_box(css(".plot svg")), tab.bounding_box(css(".brush")))
+  expect (brush.x - tab.bounding_box(css(".recorded[x='{first_bar}']")).x).abs() < 0.5
+  expect (brush.x + brush.width - whole.x - whole.width).abs() < 0.5
+}
+
 test "the scale closes in on a brush of low bars" {
   tab = open_tab("/")
   heights = bar_heights(traffic.invent(1).map(request => request.trace.duration))

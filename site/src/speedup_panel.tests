@@ -45,6 +45,32 @@ test "the saving, the shifts and the curve are those of the selected traces" {
   expect tab.has_text(css("figcaption"), "An instant Payments would save {mean_text(best, count)}.")
 }
 
+test "the whole curve follows a new service and new traffic, and ends at what it can save" {
+  set_time_limit(120s)
+  tab = open_tab("/")
+  tab.click(css(".release:nth-child(5)"))
+  tab.type("Shortest duration in ms", "550")
+  tab.click("Speed up Fraud")
+  tab.click("Invent new traffic")
+  requests = traffic.invent(2)[1200..1600].filter(request => request.trace.duration >= 5500)
+  waited = wait_for(requests.map(request => timed(request.trace)), :fraud)
+  gains = List.filled_by(21, step => {
+    speedup = Speedup { service: :fraud, cut: Percent(5 * step) }
+    requests.sum(request => request.trace.duration - timed(request.trace, speedup).end)
+  })
+
+  heights = gains.map(gain => (100.0 - 100.0 * F64(gain) / F64(waited)).to_fixed(1))
+  points = List.filled_by(21, step => "{(12.5 * F64(step)).to_fixed(1)},{heights[step]}")
+  expect tab.attribute(css(".curve"), "points") == points.join(" ")
+  expect tab.attribute(css(".marker"), "cx")?.to_float() == 125.0
+  expect tab.attribute(css(".marker"), "cy") == heights[10]
+
+  can_save = mean_text(gains[20], requests.size)
+  expect tab.texts(css("tr:has(.service-fraud) td"))[3] == can_save
+  tab.type("Cut its time by", "100")
+  expect tab.texts(css(".saving strong")) == [can_save]
+}
+
 test "a cut redraws the histogram from just the brushed requests" {
   tab = open_tab("/")
   tab.type("Shortest duration in ms", "450")
