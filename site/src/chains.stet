@@ -20,8 +20,10 @@ pub fn critical_chain(call: Call, start: Ticks = 0) -> List<Piece> {
   owner = call.operation.service
   var pieces = List<Piece>(), now = start
   for at, step in call.steps {
-    // The pieces so far fill all of the time up to now.
+    // `now` is when this step begins.
     invariant now == start + call.steps[..at].sum(done => done.duration())
+
+    // The pieces so far fill all of the time up to now.
     invariant pieces.sum(piece => piece.duration()) == now - start
     invariant are_apart(pieces) and are_within(pieces, start, now)
     invariant every service: Service {

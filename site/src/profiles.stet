@@ -79,8 +79,6 @@ pub fn Profile.best_gain(self, service: Service) -> Int { @gain[Int(service)] }
 
 pub proof fn waits_add_up(profile: Profile) {
   claim Service.all.sum(service => profile.waited_on(service)) == profile.duration
-
-  prove Service.all.map(service => profile.waited_on(service)) == profile.waited
 }
 
 // Returns each service's time on the trace's critical chain.
