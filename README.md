@@ -19,21 +19,53 @@ Try the Recommender, which does the most work and saves next to nothing. Then pr
 
 A call takes steps in order. In each it works, or waits for some parallel calls, or sends off a call that nobody waits for. The *critical chain* is its own work, and the chain of the slowest call in each wait. A speedup shrinks only a service's own work, and not the other services that it calls.
 
-These are proved for every trace. The files are in site/src.
+### Proved
+
+These hold for every trace and every selection. The files are in site/src.
 
 | Rule | Where |
 |-|-|
 | A chain's pieces add up exactly to the request's duration. They lie inside the request, and no two overlap. | chains.stet |
 | A wait lasts as long as its slowest call, and only that call is blamed for it. A tie goes to the first. | traces.stet, chains.stet |
+| The solid pieces in the close-up's rows add up to the request's duration too. | timelines.stet |
+| A replay has the same calls and steps in the same order. All of the service's own work is cut, even in a call that nobody waits for, and no other service's is. | replays.stet, savings.stet |
 | A replay takes just the time that the shrunk work gives, with each wait ending when its slowest call now does. | replays.stet |
 | No speedup ends a wait before a parallel call that the service wasn't holding up. | savings.stet |
 | A cut of n% saves at most n% of the service's time on the chain, so a service that's off the chain saves nothing. | savings.stet |
 | A speedup never slows a request, and a deeper cut never saves less. | savings.stet |
-| A service's total wait is the sum of its time on the requests' chains, and those totals add up to the requests' durations. | profiles.stet, requests.stet |
-| The merged tree's root has that same total, and each node's wait is its own work plus its children's waits. | merging.stet, requests.stet |
-| The histogram counts each duration that it's given in just one bar. | histograms.stet |
+| A selection has all of the requests of its release and its range of durations, once each, and no others. | selections.stet |
+| A new brush covers the bars at both ends of the drag. One that slides keeps its width, and follows the drag until it meets an end. | selections.stet |
+| A service's total wait is the sum of its time on the requests' chains, and those totals add up to the requests' durations. "Work" is all of its own work, waited for or not. | profiles.stet, requests.stet |
+| "Can save" is what replaying the selected requests with a cut of 100% saves. | profiles.stet, requests.stet |
+| Unless nothing is selected, the ranking has one row for each service, with the averages of those three totals and the longest wait first. "Can save" is never more than "Waited", nor "Waited" more than "Work". The waits add up to the average request, to within 0.05 ms a row. | rankings.stet |
+| The merged tree's solid parts lie end to end and make up the whole request, and give each service the same total wait as the ranking. | merging.stet, requests.stet |
+| Each node of that tree has one row, with the node's figures. Its wait is its own work plus its children's waits, and no two of its children are the same operation. | merging.stet |
+| Each point of the gain curve is what replaying the selected requests with that cut saves, though it's read from a cache. So it agrees with the replayed durations, and ends at "Can save". It never falls, or rises above the straight line. | forecasts.stet |
+| "How the wait moves" is each service's time on the replayed chains less that on the recorded ones. No service whose wait changes is left out of the list, and the changes add up to the change in duration. | forecasts.stet |
+| The histogram counts each duration that it's given in just one bar, the one whose range has it. | histograms.stet |
+| An average is the nearest tenth of a millisecond. The median, the 95th percentile and the request that's picked for the close-up go by the nearest rank. | histograms.stet, selections.stet |
+| The invented requests are numbered from 1, and each is a call to place an order. | traffic.stet |
 
-The rest is only tested: that a selection has all of its requests, how the tree shares its total among its rows, the "Work" and "Can save" columns, the gain curve, how the wait moves, time to spare, averages and percentiles, the invented traffic, the gestures, and all that's drawn. The page tests read back the figures and measure the bars. They compare them with model.tests, which finds chains in another way, from timestamps alone.
+### Where the proofs stop
+
+- They end at the values that the views are given. Nothing proves that a view passes on the right selection and speedup, or draws the answer. The views also do a little of their own: they subtract two totals for "saved per request", pick the two findings at the top and the curve's caption, and hide a change in wait that rounds to nothing.
+- The curve's proof is for a selection out of the requests that its cache was made from.
+- The tree's proofs fix each service's total, but not which of that service's rows gets it.
+- The chain's proofs fix each service's total, but not the order of its pieces.
+- They're about calls that return, and don't rule out an overflow or a trace that's too deep for the stack.
+
+### Only tested
+
+- In the merged tree: which row a call goes to, how the rows nest, and the "Each call" column.
+- In the close-up: when each call and each piece begins, which row a solid piece is in, and time to spare. That's tested by slowing a call by just that much, and then by a tenth of a millisecond more.
+- The order of "How the wait moves", and that it names no service twice.
+- The rest of the invented traffic, the gestures, how figures are written, and all that's drawn.
+
+The page tests read back the figures and measure the bars. They compare them with model.tests, which finds chains in another way, from timestamps alone. Chains and merged trees are also compared with it on generated traces.
+
+### Checked as it runs
+
+The page panics, and shows no wrong figure, if the curve's cache is given requests that aren't numbered from 1 or is asked for a number that it doesn't have, or if a trace is merged into a node of another operation. Overflow, indexes and the ranges of a time, a cut and a brush are checked wherever they aren't proved.
 
 ## What the numbers assume
 
