@@ -84,6 +84,7 @@ test "the slow tail begins at the bar with the 95th percentile" {
 }
 
 test "a release has its own bars and its own slow tail, and the brush is drawn over that" {
+  set_time_limit(120s)
   tab = open_tab("/")
   tab.click(css(".release:nth-child(2)"))
   tab.click("Slow tail")

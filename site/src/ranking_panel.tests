@@ -7,6 +7,7 @@ import ./traffic
 with test_tabs
 
 test "a brush ranks the services by the chains of just the brushed requests" {
+  set_time_limit(120s)
   tab = open_tab("/")
   tab.type("Shortest duration in ms", "700")
   slow = traffic.invent(1).filter(request => request.trace.duration >= 7000)

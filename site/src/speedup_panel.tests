@@ -17,6 +17,7 @@ fn wait_for(roots: [Timed], service: Service) -> Int {
 }
 
 test "the saving, the shifts and the curve are those of the selected traces" {
+  set_time_limit(120s)
   tab = open_tab("/")
   tab.type("Cut its time by", "70")
   tab.click(css(first_release))

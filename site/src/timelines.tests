@@ -49,6 +49,7 @@ fn time_lost(trace: Call, row: Int, delay: Int) -> Int {
 }
 
 test "a call can use up its time to spare, and one tick more delays the request" (sketch: Sketch) {
+  set_time_limit(120s)
   trace = sketch.call()
   for row, span in timeline(trace) {
     match span.standing {

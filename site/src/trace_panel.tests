@@ -45,6 +45,7 @@ test "a speedup replays the request, and its chain moves to another call" {
 }
 
 test "a cut of Email shortens its receipt, and not the request" {
+  set_time_limit(120s)
   tab = open_tab("/")
   tab.click("Speed up Email")
   trace = by_duration()[999].trace

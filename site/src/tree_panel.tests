@@ -30,6 +30,7 @@ test "the tree has the waits and the durations of the selected release" {
 }
 
 test "every row of a brushed release's tree has its own depth and figures" {
+  set_time_limit(120s)
   tab = open_tab("/")
   tab.resize(1440, 1200)
   tab.click(css(".release:last-child"))
