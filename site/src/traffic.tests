@@ -1,3 +1,11 @@
+import ./profiles { Profile }
+import ./requests { profile_of }
+import ./selections { in_release }
+
+fn profile_in(requests: [Request], release: Release) -> Profile {
+  profile_of(in_release(requests, release))
+}
+
 fn mean_ms(requests: [Request], release: Release) -> Int {
   own = requests.filter(request => request.release == release)
   own.sum(request => request.trace.duration) / own.size / ticks_per_ms
@@ -20,4 +28,10 @@ test "the faster recommender changes little, two releases are slower and the las
   expect mean_ms(requests, :serial_locks) > mean_ms(requests, :quick_recommender) + 15
   expect mean_ms(requests, :big_fraud_model) > mean_ms(requests, :serial_locks) + 15
   expect mean_ms(requests, :cached_rates) < mean_ms(requests, :big_fraud_model)
+}
+
+test "the faster Recommender slows nothing, and gains no more than an instant one could" {
+  requests = invent(each(1, 3, 8))
+  (before, after) = (profile_in(requests, :baseline), profile_in(requests, :quick_recommender))
+  expect 0 <= before.duration - after.duration <= before.best_gain(:recommender)
 }
