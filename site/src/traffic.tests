@@ -1,6 +1,7 @@
 import ./profiles { Profile }
 import ./requests { profile_of }
 import ./selections { in_release }
+import ./services { Service }
 
 fn profile_in(requests: [Request], release: Release) -> Profile {
   profile_of(in_release(requests, release))
@@ -34,4 +35,27 @@ test "the faster Recommender slows nothing, and gains no more than an instant on
   requests = invent(each(1, 3, 8))
   (before, after) = (profile_in(requests, :baseline), profile_in(requests, :quick_recommender))
   expect 0 <= before.duration - after.duration <= before.best_gain(:recommender)
+}
+
+test "a release changes only the work that its card names, and moves checkout that way" (
+  seed: Int,
+) {
+  requests = invent(seed, per_release: 4)
+  for at in 1..Release.all.size {
+    release = Release.all[at]
+    (before, after) = (profile_in(requests, Release.all[at - 1]), profile_in(requests, release))
+    changed = Service.all.filter(service => after.work_of(service) != before.work_of(service))
+    gain = before.duration - after.duration
+    match release {
+      :baseline => panic("the baseline is the first release")
+      :quick_recommender =>
+        expect changed == [:recommender] and 0 <= gain <= before.best_gain(:recommender)
+      :serial_locks => expect changed.is_empty() and gain <= 0
+      :big_fraud_model => expect changed == [:fraud] and gain <= 0
+
+      // A few customers can all miss the cache.
+      :cached_rates =>
+        expect changed is [] | [:shipping] and 0 <= gain <= before.best_gain(:shipping)
+    }
+  }
 }
