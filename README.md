@@ -70,6 +70,7 @@ The page panics, and shows no wrong figure, if the curve's cache is given reques
 ## What the numbers assume
 
 - A replay keeps the same calls in the same order. It has no queues, timeouts or shared resources, so a real system could gain more or less.
+- Every release serves the same 400 customers, with the same luck, so two cards differ only by what the release changed. Real traffic would add several milliseconds of noise.
 - Time spent at the bank or a carrier counts as the work of Payments or Shipping.
 - Time is in whole tenths of a millisecond, and each step's saving is rounded down. One request's figures add up exactly on the screen. Averages are rounded one by one, so their sum can be a few tenths off.
 - A brush selects by recorded duration, so a replay never changes which requests are selected. The ranking and the merged tree also stay as recorded.

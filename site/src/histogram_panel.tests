@@ -36,6 +36,14 @@ test "the bars and the percentiles are those of the brushed requests" {
   expect tab.attribute(css(".recorded[x='99']"), "height") == "{all.count(time => time >= 9900)}"
 }
 
+test "the last bar has the requests that are too slow for the others" {
+  set_time_limit(120s)
+  tab = open_tab("/")
+  for _ in 0..2 { tab.click("Invent new traffic") }
+  slowest = traffic.invent(3).count(request => request.trace.duration >= 9900)
+  expect slowest > 0 and tab.attribute(css(".recorded[x='99']"), "height") == "{slowest}"
+}
+
 test "a drag brushes either way, a second slides the brush, and a click outside clears it" {
   tab = open_tab("/")
   hold_and_move(tab, 59, 40)

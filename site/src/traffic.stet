@@ -7,7 +7,8 @@ import ./traces { Call, Step, ticks_per_ms }
 
 pub const requests_per_release = 400
 
-// The same seed always gives the same requests.
+// The same seed always gives the same requests. Every release serves the same customers, with the
+// same luck, since chance alone would move an average by more than some releases do.
 pub fn invent(seed: Int, per_release: Size = requests_per_release) -> List<Request> {
   // The gain curve finds a request by its number, and the merged tree has just one root.
   claim are_numbered_in_order(result)
@@ -15,9 +16,9 @@ pub fn invent(seed: Int, per_release: Size = requests_per_release) -> List<Reque
 
   var requests = List<Request>()
   for release in Release.all {
-    for _ in 0..per_release {
+    for customer in 0..per_release {
       number = requests.size + 1
-      var visit = Visit(random.stream(seed, number), release)
+      var visit = Visit(random.stream(seed, customer), release)
       requests.push(Request(number, release, visit.place_order()))
     }
   }
@@ -25,7 +26,7 @@ pub fn invent(seed: Int, per_release: Size = requests_per_release) -> List<Reque
   requests
 }
 
-// One customer's checkout.
+// One customer's checkout. It has to draw the same random numbers in every release.
 type Visit { rng: random.Rng, release: Release, items: Int }
 
 fn Visit.new(take rng: random.Rng, release: Release) -> Visit {
@@ -70,8 +71,10 @@ fn Visit.reserve_stock(edit self) -> Call {
 }
 
 fn Visit.find_rates(edit self) -> Call {
-  if @release.includes(:cached_rates) and @rng.chance(0.85) { return @leaf(:find_rates, 12.0) }
-  Call(:find_rates, [@work(6.0), :wait(@leaves(2, :ask_carrier, 115.0)), @work(5.0)])
+  asked = Call(:find_rates, [@work(6.0), :wait(@leaves(2, :ask_carrier, 115.0)), @work(5.0)])
+  cached = @leaf(:find_rates, 12.0)
+  is_hit = @rng.chance(0.85)
+  if @release.includes(:cached_rates) and is_hit { cached } else { asked }
 }
 
 fn Visit.suggest_extras(edit self) -> Call {
