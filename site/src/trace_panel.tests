@@ -66,3 +66,27 @@ test "the request comes from the selection, even after that has been empty" {
   slowest = by_duration().filter(request => request.trace.duration < 4000).reversed()[0]
   expect tab.has_text(css(".trace h2"), "Request {slowest.number} from")
 }
+
+test "a call stays folded after the selection has been empty" {
+  set_time_limit(120s)
+  tab = open_tab("/")
+  tab.click(css(".lane.service-recommender", showing: "suggest"))
+  tab.type("Longest duration in ms", "100")
+  tab.click("Clear brush")
+  expect tab.count(css(".lane.service-recommender")) == 1
+}
+
+test "a call stays folded if another is folded while it makes no calls" {
+  set_time_limit(120s)
+  tab = open_tab("/")
+  tab.click(css(".release:nth-child(2)"))
+  tab.type("Request by percentile", "0")
+  tab.click(css(".lane.service-shipping", showing: "find rates"))
+
+  // The last release's fastest request has its rates in the cache, and asks no carrier.
+  tab.click(css(".release:last-child"))
+  expect tab.count(css("[aria-expanded] .lane.service-shipping")) == 0
+  tab.click(css(".lane.service-cart"))
+  tab.click(css(".release:nth-child(2)"))
+  expect tab.count(css(".lane.service-shipping")) == 1
+}
