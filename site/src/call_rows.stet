@@ -5,10 +5,9 @@ import extra/viewers/trees
 
 pub data CallRow { id: Text, parent: Text?, label: Text }
 
-// `call_row` draws the call that's at a position in `calls`.
-pub view CallRows(calls: List<CallRow>, label: Str, call_row: view(Size)) {
-  var folded = List<Text>()
-
+// `folded` has the ids of the folded calls, even those that aren't branches just now. `call_row`
+// draws the call that's at a position in `calls`.
+pub view CallRows(calls: List<CallRow>, edit folded: List<Text>, label: Str, call_row: view(Size)) {
   live callers = calls.map(call => call.id).filter(id => calls.any(call => call.parent == id))
   live outline = trees.from_records(
     calls,
@@ -16,11 +15,12 @@ pub view CallRows(calls: List<CallRow>, label: Str, call_row: view(Size)) {
     call => call.parent,
   )
   live open = @callers.filter(id => not @folded.has(id))
-  live tree = tree_view.tree(
-    @outline,
-    open: @open,
-    on.open: @folded = @callers.filter(id => not value.has(id)),
-  )
+  live tree = tree_view.tree(@outline, open: @open, on.open: fold_all_but(value))
+
+  fn fold_all_but(opened: [Text]) {
+    @folded.retain(id => not @callers.has(id))
+    @folded.append(@callers.filter(id => not opened.has(id)))
+  }
 
   <tree_view.Rows tree={@tree} label={label} class="call-rows">
     view row(shown) {

@@ -11,6 +11,9 @@ import ./services { Service }
 import ./timelines { Span, Standing, timeline }
 import ./traces { Call }
 
+// This outlasts the rows, which go whenever nothing is selected.
+var folded = List<Text>()
+
 pub view TracePanel() {
   var percentile: Percent = 50
   live chosen = at_percentile(dashboard.selected, @percentile)
@@ -71,7 +74,7 @@ view Waterfall(recorded: Call) {
         scale={@scale}
       />
     }
-    <CallRows calls={@calls} label="The request's calls">
+    <CallRows calls={@calls} folded={edit @folded} label="The request's calls">
       view call_row(at) {
         <SpanRow span={@spans[at]} response={@shown.duration} scale={@scale}/>
       }

@@ -7,6 +7,8 @@ import ./merging { Branch }
 import ./requests { merged_branches }
 import ./service_name { OperationName }
 
+var folded = List<Text>()
+
 live branches = merged_branches(dashboard.selected)
 
 pub view TreePanel() {
@@ -31,7 +33,7 @@ pub view TreePanel() {
         <span class="figure">"Waited"</span>
         <span class="figure each">"Each call"</span>
       </div>
-      <CallRows calls={@calls} label="Merged calls">
+      <CallRows calls={@calls} folded={edit @folded} label="Merged calls">
         view call_row(at) { <BranchRow branch={@branches[at]}/> }
       </CallRows>
       if @branches.is_empty() { <p class="empty">"No requests are selected."</p> }
