@@ -18,6 +18,15 @@ fn hold_and_move(tab: BrowserTab, from: Int, to: Int) {
   point_at_bar(tab, to)
 }
 
+// `from` is counted in bars, and the distance in pixels.
+fn press_and_slip(tab: BrowserTab, from: F64, distance: F64) {
+  x = tab.bounding_box(css(plot)).width * from / 100.0
+  tab.point_at(css(plot), x, 40.0)
+  tab.pointer_down()
+  tab.point_at(css(plot), x + distance, 40.0)
+  tab.pointer_up()
+}
+
 test "the bars and the percentiles are those of the brushed requests" {
   tab = open_tab("/")
   tab.type("Shortest duration in ms", "400")
@@ -58,6 +67,19 @@ test "a drag brushes either way, a second slides the brush, and a click outside 
 
   tab.pointer_down()
   tab.pointer_up()
+  expect selection(tab) == "2,000 of 2,000 requests, any duration"
+}
+
+test "a drag from the last bar and off the end selects that bar" {
+  tab = open_tab("/")
+  press_and_slip(tab, 99.2, 40.0)
+  expect selection(tab).ends_with(", 990 ms or more")
+}
+
+test "a click that slips over the edge of a bar still clears the brush" {
+  tab = open_tab("/")
+  tab.click("Slow tail")
+  press_and_slip(tab, 9.9, 2.0)
   expect selection(tab) == "2,000 of 2,000 requests, any duration"
 }
 
