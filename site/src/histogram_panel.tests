@@ -83,6 +83,23 @@ test "a click that slips over the edge of a bar still clears the brush" {
   expect selection(tab) == "2,000 of 2,000 requests, any duration"
 }
 
+test "a press is a click or a drag by how far it goes, wherever in a bar it begins" {
+  set_time_limit(240s)
+  tab = open_tab("/")
+  tab.resize(1600, 800)
+  tab.click(css(".release:nth-child(2)"))
+  bar_pixels = tab.bounding_box(css(plot)).width / 100.0
+  for from in [40.1, 40.3, 40.9] {
+    for distance in [-13.0, -6.0, -2.0, 2.0, 6.0, 14.0] {
+      tab.click("Slow tail")
+      press_and_slip(tab, from, distance)
+      to = (from + distance / bar_pixels).floor().to_int_clamped(0, 99)
+      range = "{min(40, to) * 10} to {max(40, to) * 10 + 10} ms"
+      expect selection(tab).ends_with(if distance.abs() <= 2.0 { "any duration" } else { range })
+    }
+  }
+}
+
 test "Escape during a drag brings back the brush from before it" {
   tab = open_tab("/")
   tab.click("Slow tail")
