@@ -7,8 +7,11 @@ import ./selections { Brush, everything }
 
 const most_zoom = 8
 
+// A press that moves fewer pixels than this is a click, since a hand is never quite still.
+const shortest_drag = 4.0
+
 // `before` is the brush that the drag began with, which comes back if it's interrupted.
-data Drag { pointer: Int, from: Bar, before: Brush, has_moved: Bool = false }
+data Drag { pointer: Int, from_x: F64, from: Bar, before: Brush, has_moved: Bool = false }
 
 var drag: Drag? = none
 
@@ -21,14 +24,19 @@ fn bar_under(event: PointerEvent) -> Bar {
 fn begin_drag(event: PointerEvent) {
   if event.button != 0 { return }
   if @drag is some(held) and held.pointer != event.id { return }
-  @drag = Drag { pointer: event.id, from: bar_under(event), before: dashboard.brush }
+  @drag = Drag {
+    pointer: event.id,
+    from_x: event.x,
+    from: bar_under(event),
+    before: dashboard.brush,
+  }
 }
 
 fn continue_drag(event: PointerEvent) {
   held = @drag else return
-  bar = bar_under(event)
-  if held.pointer != event.id or (bar == held.from and not held.has_moved) { return }
-  dashboard.set_brush(held.before.dragged(held.from, bar))
+  if held.pointer != event.id { return }
+  if not held.has_moved and (event.x - held.from_x).abs() < shortest_drag { return }
+  dashboard.set_brush(held.before.dragged(held.from, bar_under(event)))
   @drag = Drag { ..held, has_moved: true }
 }
 
