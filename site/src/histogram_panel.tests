@@ -168,3 +168,11 @@ test "a second finger doesn't take over a drag" {
   tab.finger_up()
   expect selection(tab) == before and tab.is_enabled("Clear brush")
 }
+
+test "the histogram stays where it is during a drag, on a large phone" {
+  tab = open_tab("/")
+  tab.resize(470, 900)
+  top = tab.bounding_box(css(plot)).y
+  hold_and_move(tab, 30, 99)
+  expect tab.bounding_box(css(plot)).y == top
+}
