@@ -176,3 +176,22 @@ test "the histogram stays where it is during a drag, on a large phone" {
   hold_and_move(tab, 30, 99)
   expect tab.bounding_box(css(plot)).y == top
 }
+
+fn places_by_width(tab: BrowserTab) -> List<(Int, F64)> {
+  widths = List.filled_by(16, i => 320 + 20 * i) + [700, 900, 1100, 1300]
+  widths.map(width => {
+    tab.resize(width, 900)
+    (width, tab.bounding_box(css(plot)).y - tab.bounding_box(css("main")).y)
+  })
+}
+
+test "no selection or speedup moves the histogram, in a window of any width" {
+  set_time_limit(240s)
+  tab = open_tab("/")
+  places = places_by_width(tab)
+  tab.click("Speed up Recommender")
+  for shortest in ["300", "900", "1000"] {
+    tab.type("Shortest duration in ms", shortest)
+    expect places_by_width(tab).filter(place => not places.has(place)) == []
+  }
+}
