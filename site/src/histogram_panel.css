@@ -1,3 +1,6 @@
+/* The buttons mustn't wrap by the length of the selection's words, or the plot would jump in a drag. */
+hgroup { flex: 1 1 17rem }
+
 .histogram-body { display: grid; grid-template-columns: minmax(0, 1fr) 7.5rem; gap: 1rem }
 
 /* The side margins are one thumb wide, so that the slider lines up with the bars. */
