@@ -1,4 +1,4 @@
-import test_tabs { BrowserTab, css, open_tab }
+import test_tabs { BrowserTab, css, open_tab, role, wait }
 import ./model { Timed, mean_text, time_of, timed }
 import ./replays { Speedup }
 import ./requests { Request }
@@ -89,4 +89,22 @@ test "a call stays folded if another is folded while it makes no calls" {
   tab.click(css(".lane.service-cart"))
   tab.click(css(".release:nth-child(2)"))
   expect tab.count(css(".lane.service-shipping")) == 1
+}
+
+fn tips_after(tab: BrowserTab, key: Str) -> List<Text> {
+  tab.press(key)
+  wait(500ms)
+  tab.texts(role(:tooltip))
+}
+
+fn tips_of(root: Timed) -> List<Text> {
+  root.blames()
+    .map(blame => "{blame.operation.service.label}: {mean_text(blame.end - blame.start, 1)}")
+}
+
+test "Tab reaches the chain, and shows how long its first piece took" {
+  set_time_limit(120s)
+  tab = open_tab("/")
+  tab.focus("Request by percentile")
+  expect tips_after(tab, "tab") == tips_of(timed(by_duration()[999].trace))[..1]
 }
