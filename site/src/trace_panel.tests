@@ -108,3 +108,21 @@ test "Tab reaches the chain, and shows how long its first piece took" {
   tab.focus("Request by percentile")
   expect tips_after(tab, "tab") == tips_of(timed(by_duration()[999].trace))[..1]
 }
+
+test "the keys can read all that the page's tooltips say" {
+  set_time_limit(240s)
+  tab = open_tab("/")
+  tab.click("Speed up Database")
+  tab.focus("Request by percentile")
+  trace = by_duration()[999].trace
+  var reached = 0
+  for root in [timed(trace), timed(trace, Speedup { service: :database, cut: 50 })] {
+    for at, tip in tips_of(root) {
+      expect tips_after(tab, if at == 0 { "tab" } else { "right" }) == [tip]
+      reached += 1
+    }
+  }
+
+  // A release's card has tooltips too, but pressing it puts the same figures in the ranking.
+  expect reached == tab.count(css("[data-tip]")) - tab.count(css(".release [data-tip]"))
+}
