@@ -11,7 +11,7 @@ A tracing dashboard that adds up only the calls that held up each request, and e
 
 - **Select requests.** Click a release, and drag across the histogram or move the thumbs under it. Drag the brush to slide it, click outside it to clear it, or press Escape to give up a drag. The service ranking and the merged call tree follow.
 - **Speed up a service.** Click it in the ranking, and move the slider. The selected traces are replayed into the histogram, and the side panel shows where the gain levels off and who takes over.
-- **Watch one request.** The last panel draws a trace with its critical chain, which jumps to another call as the slider moves.
+- **Watch one request.** The last panel draws a trace with its critical chain, which jumps to another call as the slider moves. To see how long a piece took, point at it, or Tab to the chain and use the arrow keys.
 
 Try the Recommender, which does the most work and saves next to nothing. Then press "Slow tail", or see what Payments is worth before and after v4.3.
 
@@ -79,7 +79,7 @@ The page panics, and shows no wrong figure, if the curve's cache is given reques
 
 ## Stet's parts
 
-The ranking is extra/data_table, both call trees are extra/tree_view, and the thumbs are widgets/range_slider. It also uses the starter's look, tooltips and icons. There's no part for charts, so those are drawn by hand. These might have fitted:
+The ranking is extra/data_table, both call trees are extra/tree_view, and the thumbs are widgets/range_slider. It also uses the starter's look, tooltips, list_keys and icons. There's no part for charts, so those are drawn by hand. These might have fitted:
 
 - widgets/tabs, for the releases. They filter several panels and don't switch one, so they're toggle buttons.
 - extra/panes, for the layout. Its panes fill a fixed parent, and these panels scroll with the page and stack on a phone.

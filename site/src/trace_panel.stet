@@ -1,4 +1,6 @@
 // One of the selected requests, drawn against the clock with its critical chain picked out.
+import page { Window }
+import widgets/list_keys
 import ./call_rows { CallRow, CallRows }
 import ./chains { critical_chain }
 import ./dashboard
@@ -66,9 +68,10 @@ view Waterfall(recorded: Call) {
   live scale = timeline(recorded).map(span => span.start + span.duration).max() else 0
 
   <div>
-    <Chain label="Chain as recorded" trace={recorded} scale={@scale}/>
+    <Chain id="recorded-chain" label="Chain as recorded" trace={recorded} scale={@scale}/>
     if dashboard.is_replaying {
       <Chain
+        id="replayed-chain"
         label="{dashboard.speedup.service.label} cut {dashboard.speedup.cut}%"
         trace={@shown}
         scale={@scale}
@@ -83,16 +86,35 @@ view Waterfall(recorded: Call) {
   <Sum trace={@shown}/>
 }
 
-view Chain(label: Str, trace: Call, scale: Int) {
+// Tab stops at a chain's first piece, and the arrows go along it to show each tooltip.
+view Chain(id: HtmlName, label: Str, trace: Call, scale: Int) {
+  live pieces = critical_chain(trace)
+
+  fn go_from(at: Size, event: KeyEvent) {
+    // With an arrow, these are the browser's Back and Forward.
+    if event.alt or event.meta { return }
+    move = list_keys.move_for(event.key, :row) else return
+    event.prevent_default()
+    if list_keys.item_after(move, at, @pieces.size, :stop, _ => true) is some(next) {
+      Window.focus("{id}-{next}")
+    }
+  }
+
   <div class="lane chain">
     <strong>{label}</strong>
-    <span class="track">
-      for i, piece in critical_chain(trace) key i {
+    <span class="track" role="group" aria-label={label}>
+      for i, piece in @pieces key i {
+        tip = "{piece.service.label}: {ms(piece.duration())}"
         <span
+          id="{id}-{i}"
           class="bar service-{piece.service.name}"
           style.left="{share(piece.start, scale)}%"
           style.width="{share(piece.duration(), scale)}%"
-          data-tip="{piece.service.label}: {ms(piece.duration())}"
+          role="img"
+          aria-label={tip}
+          data-tip={tip}
+          tabindex={if i == 0 { 0 } else { -1 }}
+          on.keydown={go_from(i, event)}
         ></span>
       }
     </span>
