@@ -28,6 +28,22 @@ test "the findings name the busiest service and the best one to speed up, and tr
   expect tab.texts(css(".saving strong")) == [mean_text(best, 2000)]
 }
 
+test "the findings are about the selected requests" {
+  set_time_limit(120s)
+  tab = open_tab("/")
+  tab.click(css(".release:nth-child(2)"))
+  requests = traffic.invent(1)[..400]
+  answers = [Service.recommender, Service.payments].map(service => {
+    instant = Speedup { service, cut: 100 }
+    gain = requests.sum(request => request.trace.duration - timed(request.trace, instant).end)
+    "{service.label} can save {mean_text(gain, 400)}"
+  })
+
+  expect tab.texts(css(".finding .answer")) == answers
+  tab.type("Longest duration in ms", "100")
+  expect tab.texts(css(".finding .answer")) == ["–", "–"]
+}
+
 test "new traffic replaces the traces, and keeps the selection and the speedup" {
   set_time_limit(120s)
   tab = open_tab("/")

@@ -149,3 +149,35 @@ test "a release's card shows each service's wait, on the slowest release's scale
     expect (bar.width - track.width * F64(time_of(blames, service)) / F64(slowest)).abs() < 0.5
   }
 }
+
+// Returns how many of the durations are in each bar that has any.
+fn filled_bars(durations: [Int]) -> List<Int> {
+  counts = List.filled_by(100, bar => Int(durations.count(time => min(time / 100, 99) == bar)))
+  counts.filter(count => count > 0)
+}
+
+test "the selected and the replayed bars stand on the axis, and the tallest just fits" {
+  set_time_limit(120s)
+  tab = open_tall_tab()
+  tab.type("Shortest duration in ms", "350")
+  tab.click("Speed up Database")
+  tab.type("Cut its time by", "100")
+  traces = traffic.invent(1).map(request => request.trace).filter(trace => trace.duration >= 3500)
+  recorded = filled_bars(traces.map(trace => timed(trace).end))
+  replayed =
+    filled_bars(traces.map(trace => timed(trace, Speedup { service: :database, cut: 100 }).end))
+
+  // The replay piles up higher than the selection did, so it sets the scale.
+  tallest = replayed.max() else 0
+  expect recorded.all(count => count < tallest)
+
+  plot = tab.bounding_box(css(".plot svg"))
+  for (bars, counts) in [(".picked", recorded), (".replayed", replayed)] {
+    boxes = tab.bounding_boxes(css("{bars}:not([height='0'])"))
+    expect boxes.size == counts.size
+    for at, box in boxes {
+      expect (box.height - plot.height * F64(counts[at]) / F64(tallest)).abs() < 0.5
+      expect (box.y + box.height - plot.y - plot.height).abs() < 0.5
+    }
+  }
+}

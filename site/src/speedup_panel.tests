@@ -72,6 +72,41 @@ test "the whole curve follows a new service and new traffic, and ends at what it
   expect tab.texts(css(".saving strong")) == [can_save]
 }
 
+fn signed_mean(total: Int, count: Int) -> Text {
+  size = mean_text(total.abs(), count)
+  if size == "0.0 ms" { size } else if total < 0 { "−{size}" } else { "+{size}" }
+}
+
+test "every service has the right caption, and lists each wait that grows or shrinks" {
+  set_time_limit(240s)
+  tab = open_tab("/")
+  tab.click(css(".release:last-child"))
+  tab.type("Longest duration in ms", "380")
+  requests = traffic.invent(1)[1600..].filter(request => request.trace.duration < 3800)
+  before = requests.map(request => timed(request.trace))
+  for service in Service.all {
+    name = service.label
+    tab.type("Service to speed up", name)
+    tab.type("Cut its time by", "100")
+    after = requests.map(request => timed(request.trace, Speedup { service, cut: 100 }))
+    gain = before.sum(root => root.end) - after.sum(root => root.end)
+    caption: Text = match wait_for(before, service) {
+      0 => "None of these requests waits for {name},"
+      waited if waited == gain => "No parallel call takes over from {name},"
+      else => "An instant {name} would save {mean_text(gain, requests.size)}."
+    }
+
+    expect tab.has_text(css("figcaption"), caption)
+
+    moves = Service.all
+      .map(other => (other, wait_for(after, other) - wait_for(before, other)))
+      .filter(((other, change)) => other == service or 2 * change.abs() >= requests.size)
+      .sorted_by(((other, change)) => (other != service, -change))
+    expect tab.texts(css(".shifts li:not(.total)"))
+      == moves.map(((other, change)) => "{other.label} {signed_mean(change, requests.size)}")
+  }
+}
+
 test "a cut redraws the histogram from just the brushed requests" {
   tab = open_tab("/")
   tab.type("Shortest duration in ms", "450")
