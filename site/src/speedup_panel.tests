@@ -79,10 +79,13 @@ fn signed_mean(total: Int, count: Int) -> Text {
 
 test "every service has the right caption, and lists each wait that grows or shrinks" {
   set_time_limit(240s)
+
+  // In one of these ranges, a service can save nearly all of its wait, but not quite.
+  (low, high) = each((0, 330), (740, 790))
   tab = open_tab("/")
-  tab.click(css(".release:last-child"))
-  tab.type("Longest duration in ms", "380")
-  requests = traffic.invent(1)[1600..].filter(request => request.trace.duration < 3800)
+  tab.type("Shortest duration in ms", "{low}")
+  tab.type("Longest duration in ms", "{high}")
+  requests = traffic.invent(1).filter(request => low * 10 <= request.trace.duration < high * 10)
   before = requests.map(request => timed(request.trace))
   for service in Service.all {
     name = service.label
@@ -135,6 +138,19 @@ test "a service that nobody waits for is picked from the ranking, and saves noth
   expect (tab.value("Service to speed up"), tab.value("Cut its time by")) == ("email", "50")
   expect tab.texts(css(".saving")) == ["0.0 ms saved per request (0.0%)"]
   expect tab.is_visible("None of these requests waits for Email, so no cut saves anything.")
+}
+
+test "a service that can save next to nothing is still said to be waited for" {
+  set_time_limit(120s)
+  tab = open_tab("/")
+  tab.click("Speed up Recommender")
+  instant = Speedup { service: :recommender, cut: 100 }
+  gain =
+    traffic.invent(1).sum(request => request.trace.duration - timed(request.trace, instant).end)
+  expect tab.has_text(
+    css("figcaption"),
+    "An instant Recommender would save {mean_text(gain, 2000)}.",
+  )
 }
 
 test "the cut stays as the service changes" {
