@@ -7,11 +7,18 @@ A tracing dashboard that adds up only the calls that held up each request, and e
     stet test           # runs the tests, some of them in Chromium
     stet release        # writes the site to site/dist
 
+## Questions for the owner
+
+- **Should the bank and the carriers be services of their own?** Their time counts as the work of Payments and Shipping, and is over nine tenths of the wait for each. So "Can save" promises those teams time that their own code can't save. With rows of their own, both would fall far down the ranking.
+- **Should the releases have different customers?** They have the same ones, so that comparing two cards shows what a release did. Different ones would be more like real traffic, but v4.1 could then seem to gain or lose many milliseconds by luck.
+- **Should the ranking and the merged tree follow a speedup?** They stay as recorded, so only "How the wait moves" tells whom to speed up next.
+
 ## Using it
 
-- **Select requests.** Click a release, and drag across the histogram or move the thumbs under it. Drag the brush to slide it, click outside it to clear it, or press Escape to give up a drag. The service ranking and the merged call tree follow.
+- **Select requests.** Click a release, and drag across the histogram or move the thumbs under it. Drag the brush to slide it, click outside it to clear it, or press Escape to give up a drag. A press that moves under 4 pixels is a click. The service ranking and the merged call tree follow.
 - **Speed up a service.** Click it in the ranking, and move the slider. The selected traces are replayed into the histogram, and the side panel shows where the gain levels off and who takes over.
 - **Watch one request.** The last panel draws a trace with its critical chain, which jumps to another call as the slider moves. To see how long a piece took, point at it, or Tab to the chain and use the arrow keys.
+- **Fold a call.** Click it in either tree. It stays folded whatever is selected.
 
 Try the Recommender, which does the most work and saves next to nothing. Then press "Slow tail", or see what Payments is worth before and after v4.3.
 
@@ -49,9 +56,10 @@ These hold for every trace and every selection. The files are in site/src.
 ### Where the proofs stop
 
 - They end at the values that the views are given. Nothing proves that a view passes on the right selection and speedup, or draws the answer. The views also do a little of their own: they subtract two totals for "saved per request", pick the two findings at the top and the curve's caption, and hide a change in wait that rounds to nothing.
-- The curve's proof is for a selection out of the requests that its cache was made from.
+- The curve's proof is for a selection out of the requests that its cache was made from. A cache of other traffic would give a wrong curve without a panic, and only a test shows that the page renews it.
 - The tree's proofs fix each service's total, but not which of that service's rows gets it.
-- The chain's proofs fix each service's total, but not the order of its pieces.
+- The chain's proofs fix each service's total, but not the order of its pieces, or which call the close-up says is on the chain.
+- The solid parts of a tree add up with every row open. A folded call hides those below it.
 - They're about calls that return, and don't rule out an overflow or a trace that's too deep for the stack.
 
 ### Only tested
@@ -59,7 +67,8 @@ These hold for every trace and every selection. The files are in site/src.
 - In the merged tree: which row a call goes to, how the rows nest, and the "Each call" column.
 - In the close-up: when each call and each piece begins, which row a solid piece is in, and time to spare. That's tested by slowing a call by just that much, and then by a tenth of a millisecond more.
 - The order of "How the wait moves", and that it names no service twice.
-- The rest of the invented traffic, the gestures, how figures are written, and all that's drawn.
+- That a release changes only the work that its card names, which is tried on generated seeds.
+- The rest of the invented traffic, the gestures and keys, folding, how figures are written, and all that's drawn.
 
 The page tests read back the figures and measure the bars. They compare them with model.tests, which finds chains in another way, from timestamps alone. Chains and merged trees are also compared with it on generated traces.
 
@@ -70,7 +79,7 @@ The page panics, and shows no wrong figure, if the curve's cache is given reques
 ## What the numbers assume
 
 - A replay keeps the same calls in the same order. It has no queues, timeouts or shared resources, so a real system could gain more or less.
-- Every release serves the same 400 customers, with the same luck, so two cards differ only by what the release changed. Real traffic would add several milliseconds of noise.
+- Every release serves the same 400 customers, with the same luck, so two cards differ only by what the releases changed.
 - Time spent at the bank or a carrier counts as the work of Payments or Shipping.
 - Time is in whole tenths of a millisecond, and each step's saving is rounded down. One request's figures add up exactly on the screen. Averages are rounded one by one, so their sum can be a few tenths off.
 - A brush selects by recorded duration, so a replay never changes which requests are selected. The ranking and the merged tree also stay as recorded.
