@@ -59,3 +59,10 @@ test "a release changes only the work that its card names, and moves checkout th
     }
   }
 }
+
+// Each duration is weighted by its request's number, so that time can't move between them unseen.
+test "the first three traffics' requests take just as long as they always have" {
+  totals =
+    [1, 2, 3].map(seed => invent(seed).sum(request => request.number * request.trace.duration))
+  expect totals == [9_303_465_870, 9_134_219_009, 9_253_759_423]
+}
