@@ -168,3 +168,11 @@ test "an empty selection has nothing to replay" {
   expect tab.is_visible("There's nothing to replay. Widen or clear the brush.")
   expect tab.texts(css(".percentiles dd")) == ["–", "–", "–"]
 }
+
+test "halving Payments saves only its own work, and none of the bank's" {
+  set_time_limit(120s)
+  tab = open_tab("/")
+  tab.click("Speed up Payments")
+  expect tab.value("Cut its time by") == "50"
+  expect tab.texts(css(".saving strong")) == ["5.1 ms"]
+}
