@@ -2,8 +2,8 @@
 import ./chains { waited_for, waited_for_in_step }
 import ./profiles { work_in, work_in_step }
 import ./replays { Speedup, call_time, is_replay, step_time }
-import ./services { Service }
-import ./traces { Call, Step, slowest }
+import ./services { Operation, Service }
+import ./traces { Call, Step, Ticks, slowest }
 
 // However fast a service gets, a wait can't end before a parallel call that it wasn't holding up.
 pub proof fn stops_at_the_next_slowest(
@@ -113,4 +113,14 @@ pub proof fn leaves_no_work(replayed: Call, call: Call, speedup: Speedup) {
       }
     }
   }
+}
+
+// Time at the bank or a carrier is never the work of one of the shop's services, or a wait for one,
+// and no cut to one shortens it. Every total and every replay is made of such steps.
+pub proof fn outside_time_is_not_the_shops(operation: Operation, time: Ticks, speedup: Speedup) {
+  require operation is :ask_bank | :ask_carrier
+  require not speedup.service.is_outside
+  claim work_in_step(:work(time), operation.service, speedup.service) == 0
+  claim waited_for_in_step(:work(time), operation.service, speedup.service) == 0
+  claim step_time(:work(time), operation.service, speedup) == time
 }

@@ -1,18 +1,18 @@
 // The shop's services, and the operations that each of them offers.
 
-pub table Service | label: Str {
-  checkout        | "Checkout"
-  cart            | "Cart"
-  pricing         | "Pricing"
-  promotions      | "Promotions"
-  inventory       | "Inventory"
-  shipping        | "Shipping"
-  recommender     | "Recommender"
-  fraud           | "Fraud"
-  payments        | "Payments"
-  orders          | "Orders"
-  email           | "Email"
-  database        | "Database"
+pub table Service | label: Str    | is_outside: Bool {
+  checkout        | "Checkout"    | false
+  cart            | "Cart"        | false
+  pricing         | "Pricing"     | false
+  promotions      | "Promotions"  | false
+  inventory       | "Inventory"   | false
+  shipping        | "Shipping"    | false
+  recommender     | "Recommender" | false
+  fraud           | "Fraud"       | false
+  payments        | "Payments"    | false
+  orders          | "Orders"      | false
+  email           | "Email"       | false
+  database        | "Database"    | false
 }
 
 pub table Operation | service: Service | label: Str {
@@ -33,4 +33,9 @@ pub table Operation | service: Service | label: Str {
   read_rows         | :database        | "read"
   lock_row          | :database        | "lock row"
   write_rows        | :database        | "write"
+}
+
+// What the bank and the carriers do is outside the shop, and nothing else is.
+claim every operation: Operation {
+  operation.service.is_outside == (operation is :ask_bank | :ask_carrier)
 }
