@@ -7,12 +7,6 @@ A tracing dashboard that adds up only the calls that held up each request, and e
     stet test           # runs the tests, some of them in Chromium
     stet release        # writes the site to site/dist
 
-## Questions for the owner
-
-- **Should the bank and the carriers be services of their own?** Their time counts as the work of Payments and Shipping, and is over nine tenths of the wait for each. So "Can save" promises those teams time that their own code can't save. With rows of their own, both would fall far down the ranking.
-- **Should the releases have different customers?** They have the same ones, so that comparing two cards shows what a release did. Different ones would be more like real traffic, but v4.1 could then seem to gain or lose many milliseconds by luck.
-- **Should the ranking and the merged tree follow a speedup?** They stay as recorded, so only "How the wait moves" tells whom to speed up next.
-
 ## Using it
 
 - **Select requests.** Click a release, and drag across the histogram or move the thumbs under it. Drag the brush to slide it, click outside it to clear it, or press Escape to give up a drag. A press that moves under 4 pixels is a click. The service ranking and the merged call tree follow.
@@ -25,6 +19,8 @@ Try the Recommender, which does the most work and saves next to nothing. Then pr
 ## The rules that it keeps
 
 A call takes steps in order. In each it works, or waits for some parallel calls, or sends off a call that nobody waits for. The *critical chain* is its own work, and the chain of the slowest call in each wait. A speedup shrinks only a service's own work, and not the other services that it calls.
+
+There are fourteen services. Bank and Carrier are outside the shop, and can be sped up like any other, since a shop can change its bank. The two findings at the top are advice to the shop's developers, so they choose among the other twelve. A tie there goes to the longer wait, and then by the services' fixed order.
 
 ### Proved
 
@@ -40,11 +36,13 @@ These hold for every trace and every selection. The files are in site/src.
 | No speedup ends a wait before a parallel call that the service wasn't holding up. | savings.stet |
 | A cut of n% saves at most n% of the service's time on the chain, so a service that's off the chain saves nothing. | savings.stet |
 | A speedup never slows a request, and a deeper cut never saves less. | savings.stet |
+| Time in "Bank approve" or "Carrier quote" is never counted as the own work of one of the shop's services, and no cut to one of those shortens it. Only those two calls are an outside service's. | savings.stet, services.stet |
 | A selection has all of the requests of its release and its range of durations, once each, and no others. | selections.stet |
 | A new brush covers the bars at both ends of the drag. One that slides keeps its width, and follows the drag until it meets an end. | selections.stet |
 | A service's total wait is the sum of its time on the requests' chains, and those totals add up to the requests' durations. "Work" is all of its own work, waited for or not. | profiles.stet, requests.stet |
 | "Can save" is what replaying the selected requests with a cut of 100% saves. | profiles.stet, requests.stet |
 | Unless nothing is selected, the ranking has one row for each service, with the averages of those three totals and the longest wait first. "Can save" is never more than "Waited", nor "Waited" more than "Work". The waits add up to the average request, to within 0.05 ms a row. | rankings.stet |
+| "Does the most work" and "Best one to speed up" never name an outside service. They are the rows of the shop's services with the most "Work" and the most "Can save". | rankings.stet |
 | The merged tree's solid parts lie end to end and make up the whole request, and give each service the same total wait as the ranking. | merging.stet, requests.stet |
 | Each node of that tree has one row, with the node's figures. Its wait is its own work plus its children's waits, and no two of its children are the same operation. | merging.stet |
 | Each point of the gain curve is what replaying the selected requests with that cut saves, though it's read from a cache. So it agrees with the replayed durations, and ends at "Can save". It never falls, or rises above the straight line. | forecasts.stet |
@@ -55,7 +53,7 @@ These hold for every trace and every selection. The files are in site/src.
 
 ### Where the proofs stop
 
-- They end at the values that the views are given. Nothing proves that a view passes on the right selection and speedup, or draws the answer. The views also do a little of their own: they subtract two totals for "saved per request", pick the two findings at the top and the curve's caption, and hide a change in wait that rounds to nothing.
+- They end at the values that the views are given. Nothing proves that a view passes on the right selection and speedup, or draws the answer. The views also do a little of their own: they subtract two totals for "saved per request", pick the curve's caption, and hide a change in wait that rounds to nothing.
 - The curve's proof is for a selection out of the requests that its cache was made from. A cache of other traffic would give a wrong curve without a panic, and only a test shows that the page renews it.
 - The tree's proofs fix each service's total, but not which of that service's rows gets it.
 - The chain's proofs fix each service's total, but not the order of its pieces, or which call the close-up says is on the chain.
@@ -67,6 +65,8 @@ These hold for every trace and every selection. The files are in site/src.
 - In the merged tree: which row a call goes to, how the rows nest, and the "Each call" column.
 - In the close-up: when each call and each piece begins, which row a solid piece is in, and time to spare. That's tested by slowing a call by just that much, and then by a tenth of a millisecond more.
 - The order of "How the wait moves", and that it names no service twice.
+- Which service a finding names in a tie.
+- That the invented traffic puts the bank's and the carriers' time in their own calls.
 - That a release changes only the work that its card names, which is tried on generated seeds.
 - The rest of the invented traffic, the gestures and keys, folding, how figures are written, and all that's drawn.
 
@@ -80,7 +80,7 @@ The page panics, and shows no wrong figure, if the curve's cache is given reques
 
 - A replay keeps the same calls in the same order. It has no queues, timeouts or shared resources, so a real system could gain more or less.
 - Every release serves the same 400 customers, with the same luck, so two cards differ only by what the releases changed.
-- Time spent at the bank or a carrier counts as the work of Payments or Shipping.
+- Carrier stands for both carriers, so a cut to it speeds up both.
 - Time is in whole tenths of a millisecond, and each step's saving is rounded down. One request's figures add up exactly on the screen. Averages are rounded one by one, so their sum can be a few tenths off.
 - A brush selects by recorded duration, so a replay never changes which requests are selected. The ranking and the merged tree also stay as recorded.
 - The last bar has everything from 990 ms up. Percentiles go by the nearest rank.

@@ -72,6 +72,8 @@ hgroup p { margin: 0; font-size: .8125rem; color: var(--muted-foreground) }
 .service-orders { --service: light-dark(#257a3e, #4fb86d) }
 .service-email { --service: light-dark(#9a8fb8, #8f86ab) }
 .service-database { --service: light-dark(#0da3b0, #35cbd6) }
+.service-bank { --service: light-dark(#800a5c, #c42a9e) }
+.service-carrier { --service: light-dark(#5fe0b0, #c9fbe4) }
 
 .operation-name { overflow: hidden; text-overflow: ellipsis; white-space: nowrap; color: var(--muted-foreground) }
 .service-name { color: var(--foreground); font-weight: 600; white-space: nowrap }

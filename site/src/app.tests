@@ -33,7 +33,7 @@ test "the findings are about the selected requests" {
   tab = open_tab("/")
   tab.click(css(".release:nth-child(2)"))
   requests = traffic.invent(1)[..400]
-  answers = [Service.recommender, Service.payments].map(service => {
+  answers = [Service.recommender, Service.database].map(service => {
     instant = Speedup { service, cut: 100 }
     gain = requests.sum(request => request.trace.duration - timed(request.trace, instant).end)
     "{service.label} can save {mean_text(gain, 400)}"
@@ -42,6 +42,26 @@ test "the findings are about the selected requests" {
   expect tab.texts(css(".finding .answer")) == answers
   tab.type("Longest duration in ms", "100")
   expect tab.texts(css(".finding .answer")) == ["–", "–"]
+}
+
+test "the best one to speed up is the shop's, though Bank and Carrier could save more" {
+  set_time_limit(120s)
+  tab = open_tab("/")
+  tab.click(css(".release", showing: "v4.0"))
+  expect tab.texts(css("tr:has(.service-bank) td"))[3] == "77.5 ms"
+  expect tab.texts(css("tr:has(.service-carrier) td"))[3] == "39.2 ms"
+  expect tab.texts(css(".finding .answer"))[1] == "Database can save 31.8 ms"
+}
+
+test "neither finding is Bank, where it does the most work and could save the most" {
+  set_time_limit(120s)
+  tab = open_tab("/")
+  tab.click(css(".release", showing: "v4.1"))
+  tab.type("Shortest duration in ms", "600")
+  expect tab.texts(css("#selection")) == ["31 of 400 requests, 600 ms or more"]
+  expect tab.texts(css("tr:has(.service-bank) td"))[2..] == ["323.3 ms", "239.5 ms"]
+  expect tab.texts(css(".finding .answer"))
+    == ["Recommender can save 0.0 ms", "Promotions can save 157.0 ms"]
 }
 
 test "new traffic replaces the traces, and keeps the selection and the speedup" {

@@ -11,7 +11,7 @@ test "the chain goes through the slowest parallel call, and leaves out the rest"
 }
 
 test "two calls that end together are counted once" {
-  call = Call(:place_order, [:wait([leaf(:assess_risk, 70), leaf(:ask_bank, 70)])])
+  call = Call(:place_order, [:wait([leaf(:assess_risk, 70), leaf(:approve_charge, 70)])])
   expect critical_chain(call) == [Piece { service: :fraud, start: 0, end: 70 }]
 }
 

@@ -35,13 +35,13 @@ test "the ranking's bars show the wait inside the work, on the busiest service's
   set_time_limit(120s)
   tab = open_tall_tab()
   roots = traffic.invent(1).map(request => timed(request.trace))
-  shipping = roots.sum(root => fanned_out_work(root.children[3]))
+  carrier = roots.flat_map(root => root.children[3].children).sum(call => call.end - call.start)
   recommender = roots.sum(root => fanned_out_work(root.children[4]))
-  waited = time_of(roots.flat_map(root => root.blames()), :shipping)
+  waited = time_of(roots.flat_map(root => root.blames()), :carrier)
 
-  expect tab.texts(css("tr:has(.service-shipping) td"))[2] == mean_text(shipping, 2000)
-  expect_bars(tab, ".service.service-shipping", ".pale", [(0, shipping)], recommender)
-  expect_bars(tab, ".service.service-shipping", ".solid", [(0, waited)], recommender)
+  expect tab.texts(css("tr:has(.service-carrier) td"))[2] == mean_text(carrier, 2000)
+  expect_bars(tab, ".service.service-carrier", ".pale", [(0, carrier)], recommender)
+  expect_bars(tab, ".service.service-carrier", ".solid", [(0, waited)], recommender)
 }
 
 test "the merged tree's last call ends where the whole request does" {

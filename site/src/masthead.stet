@@ -2,7 +2,7 @@
 import icons { Icon }
 import ./dashboard
 import ./figures { ms }
-import ./rankings { Rank }
+import ./rankings { Rank, best_to_speed_up, busiest }
 import ./service_name { ServiceName }
 
 pub view Masthead() {
@@ -13,8 +13,8 @@ pub view Masthead() {
         "Invented traces from an online shop, counting only the calls that held up each request."
       </p>
     </hgroup>
-    <Finding label="Does the most work" rank={dashboard.ranks.max_by(row => row.work)}/>
-    <Finding label="Best one to speed up" rank={dashboard.ranks.max_by(row => row.gain)}/>
+    <Finding label="Does the most work" rank={busiest(dashboard.ranks)}/>
+    <Finding label="Best one to speed up" rank={best_to_speed_up(dashboard.ranks)}/>
     <button class="small ghost" on.click={dashboard.invent_again()}>
       <Icon name={icons.dices}/>"Invent new traffic"
     </button>

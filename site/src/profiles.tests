@@ -15,8 +15,9 @@ test "a service's wait, its work and the most that it could save are three diffe
 }
 
 test "parallel calls to one service are all work, but only one of them is waited for" {
-  trace = Call(:place_order, [:wait([leaf(:ask_carrier, 40), leaf(:ask_carrier, 70)])])
+  trace = Call(:place_order, [:wait([leaf(:quote_rate, 40), leaf(:quote_rate, 70)])])
   both = Profile(small_order()).plus(Profile(trace))
   expect (both.requests, both.duration) == (2, 200)
-  expect figures(both, :shipping) == (70, 190, 70)
+  expect figures(both, :carrier) == (70, 110, 70)
+  expect figures(both, :shipping) == (0, 80, 0)
 }

@@ -32,3 +32,19 @@ test "an empty selection has no ranking" {
   expect tab.count(css(".ranking .service-name")) == 0
   expect tab.has_text(css(".ranking"), "No requests are selected.")
 }
+
+test "Bank and Carrier have rows of their own, far above their callers" {
+  tab = open_tab("/")
+  names = tab.texts(css(".ranking .service-name"))
+  figures = tab.texts(css(".ranking td:not(:first-child)"))
+  expect names.size == 14
+  expect [0, 1, 2, 8, 9].map(at => "{names[at]}: {figures[3 * at..3 * at + 3].join(", ")}") == [
+    "Bank: 117.2 ms, 160.1 ms, 53.9 ms",
+    "Database: 95.8 ms, 197.1 ms, 63.0 ms",
+    "Carrier: 79.5 ms, 194.7 ms, 28.5 ms",
+    "Payments: 10.4 ms, 15.4 ms, 10.1 ms",
+    "Shipping: 6.6 ms, 11.4 ms, 6.3 ms",
+  ]
+
+  expect tab.texts(css(".percentiles dd")) == ["414.9 ms", "449.1 ms", "719.8 ms"]
+}

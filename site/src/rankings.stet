@@ -44,6 +44,32 @@ pub fn rank(profile: Profile) -> List<Rank> {
   rows.sorted_by(row => -row.waited)
 }
 
+// The two findings are advice to the shop's developers, so they pass over outside services. A tie
+// goes to the earlier row.
+pub fn busiest(rows: [Rank]) -> Rank? {
+  claim (result is none) == every row in rows { row.service.is_outside }
+  claim if result is some(found) {
+    rows.has(found)
+      and not found.service.is_outside
+      and every row in rows { row.service.is_outside or row.work <= found.work }
+  }
+
+  in_shop(rows).max_by(row => row.work)
+}
+
+pub fn best_to_speed_up(rows: [Rank]) -> Rank? {
+  claim (result is none) == every row in rows { row.service.is_outside }
+  claim if result is some(found) {
+    rows.has(found)
+      and not found.service.is_outside
+      and every row in rows { row.service.is_outside or row.gain <= found.gain }
+  }
+
+  in_shop(rows).max_by(row => row.gain)
+}
+
+fn in_shop(rows: [Rank]) -> List<Rank> { rows.filter(row => not row.service.is_outside) }
+
 proof fn rounding_adds_up(rows: [Rank], profile: Profile) {
   require every row in rows {
     is_average(row.waited, profile.waited_on(row.service), profile.requests)

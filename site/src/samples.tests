@@ -22,12 +22,15 @@ pub fn small_order() -> Call {
 }
 
 // Generated traces have few operations and short times, so that ties and repeats are common.
-pub type Kind = Int where 0 <= it < 4
+pub type Kind = Int where 0 <= it < 5
 pub type Brief = Int where 0 <= it <= 12
 pub type Move = work(Brief) | wait(List<Sketch>) | send(Sketch)
 pub data Sketch { kind: Kind, moves: List<Move> }
 
-pub const operations: List<Operation> = [:quote_prices, :find_rates, :ask_carrier, :read_rows]
+// Two of these are one service's.
+pub const operations: List<Operation> = [
+  :quote_prices, :find_rates, :quote_rate, :read_rows, :lock_row,
+]
 
 pub fn Sketch.call(self) -> Call { Call(operations[@kind], @moves.map(move => move.step())) }
 

@@ -118,7 +118,7 @@ pub proof fn leaves_no_work(replayed: Call, call: Call, speedup: Speedup) {
 // Time at the bank or a carrier is never the work of one of the shop's services, or a wait for one,
 // and no cut to one shortens it. Every total and every replay is made of such steps.
 pub proof fn outside_time_is_not_the_shops(operation: Operation, time: Ticks, speedup: Speedup) {
-  require operation is :ask_bank | :ask_carrier
+  require operation is :approve_charge | :quote_rate
   require not speedup.service.is_outside
   claim work_in_step(:work(time), operation.service, speedup.service) == 0
   claim waited_for_in_step(:work(time), operation.service, speedup.service) == 0

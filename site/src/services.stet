@@ -1,4 +1,5 @@
-// The shop's services, and the operations that each of them offers.
+// The services that a checkout calls, in the shop and outside it, and the operations that each of
+// them offers. Carrier stands for both carriers.
 
 pub table Service | label: Str    | is_outside: Bool {
   checkout        | "Checkout"    | false
@@ -13,6 +14,8 @@ pub table Service | label: Str    | is_outside: Bool {
   orders          | "Orders"      | false
   email           | "Email"       | false
   database        | "Database"    | false
+  bank            | "Bank"        | true
+  carrier         | "Carrier"     | true
 }
 
 pub table Operation | service: Service | label: Str {
@@ -22,12 +25,12 @@ pub table Operation | service: Service | label: Str {
   match_offers      | :promotions      | "match"
   reserve_stock     | :inventory       | "reserve"
   find_rates        | :shipping        | "find rates"
-  ask_carrier       | :shipping        | "ask carrier"
+  quote_rate        | :carrier         | "quote"
   suggest_extras    | :recommender     | "suggest"
   score_products    | :recommender     | "score"
   assess_risk       | :fraud           | "assess"
   authorize_card    | :payments        | "authorize"
-  ask_bank          | :payments        | "ask bank"
+  approve_charge    | :bank            | "approve"
   create_order      | :orders          | "create"
   send_receipt      | :email           | "send receipt"
   read_rows         | :database        | "read"
@@ -37,5 +40,5 @@ pub table Operation | service: Service | label: Str {
 
 // What the bank and the carriers do is outside the shop, and nothing else is.
 claim every operation: Operation {
-  operation.service.is_outside == (operation is :ask_bank | :ask_carrier)
+  operation.service.is_outside == (operation is :approve_charge | :quote_rate)
 }

@@ -8,8 +8,8 @@ with test_tabs
 
 const first_release = ".release:nth-child(2)"
 
-fn with_payments_cut(requests: [Request], cut: Percent) -> List<Timed> {
-  requests.map(request => timed(request.trace, Speedup { service: :payments, cut }))
+fn with_bank_cut(requests: [Request], cut: Percent) -> List<Timed> {
+  requests.map(request => timed(request.trace, Speedup { service: :bank, cut }))
 }
 
 fn wait_for(roots: [Timed], service: Service) -> Int {
@@ -19,21 +19,23 @@ fn wait_for(roots: [Timed], service: Service) -> Int {
 test "the saving, the shifts and the curve are those of the selected traces" {
   set_time_limit(120s)
   tab = open_tab("/")
+  tab.type("Service to speed up", "Bank")
   tab.type("Cut its time by", "70")
   tab.click(css(first_release))
   tab.type("Shortest duration in ms", "380")
   requests = traffic.invent(1)[..400].filter(request => request.trace.duration >= 3800)
   count = requests.size
-  (before, after) = (with_payments_cut(requests, 0), with_payments_cut(requests, 70))
+  (before, after) = (with_bank_cut(requests, 0), with_bank_cut(requests, 70))
   gain = before.sum(root => root.end) - after.sum(root => root.end)
-  waited = wait_for(before, :payments)
+  waited = wait_for(before, :bank)
 
   percent = (100.0 * F64(gain) / F64(before.sum(root => root.end))).to_fixed(1)
   expect tab.texts(css(".saving")) == ["{mean_text(gain, count)} saved per request ({percent}%)"]
   expect tab.texts(css(".shifts li")) == [
-    "Payments −{mean_text(waited - wait_for(after, :payments), count)}",
+    "Bank −{mean_text(waited - wait_for(after, :bank), count)}",
     "Fraud +{mean_text(wait_for(after, :fraud) - wait_for(before, :fraud), count)}",
     "Database +{mean_text(wait_for(after, :database) - wait_for(before, :database), count)}",
+    "Payments −{mean_text(wait_for(before, :payments) - wait_for(after, :payments), count)}",
     "The whole request −{mean_text(gain, count)}",
   ]
 
@@ -42,8 +44,8 @@ test "the saving, the shifts and the curve are those of the selected traces" {
   expect (tab.attribute(css(".curve"), "points") else "").contains(" 175.0,{height} ")
   expect tab.is_visible("its whole wait, {mean_text(waited, count)}")
 
-  best = before.sum(root => root.end) - with_payments_cut(requests, 100).sum(root => root.end)
-  expect tab.has_text(css("figcaption"), "An instant Payments would save {mean_text(best, count)}.")
+  best = before.sum(root => root.end) - with_bank_cut(requests, 100).sum(root => root.end)
+  expect tab.has_text(css("figcaption"), "An instant Bank would save {mean_text(best, count)}.")
 }
 
 test "the whole curve follows a new service and new traffic, and ends at what it can save" {
@@ -113,9 +115,9 @@ test "every service has the right caption, and lists each wait that grows or shr
 test "a cut redraws the histogram from just the brushed requests" {
   tab = open_tab("/")
   tab.type("Shortest duration in ms", "450")
+  tab.type("Service to speed up", "Bank")
   tab.type("Cut its time by", "100")
-  after =
-    with_payments_cut(traffic.invent(1).filter(request => request.trace.duration >= 4500), 100)
+  after = with_bank_cut(traffic.invent(1).filter(request => request.trace.duration >= 4500), 100)
   for bar in 25..80 by 3 {
     expect tab.attribute(css(".replayed[x='{bar}']"), "height")
       == "{after.count(root => root.end / 100 == bar)}"
@@ -175,4 +177,13 @@ test "halving Payments saves only its own work, and none of the bank's" {
   tab.click("Speed up Payments")
   expect tab.value("Cut its time by") == "50"
   expect tab.texts(css(".saving strong")) == ["5.1 ms"]
+}
+
+test "halving Bank moves the wait to Fraud, and off the Payments that called it" {
+  set_time_limit(120s)
+  tab = open_tab("/")
+  tab.type("Service to speed up", "Bank")
+  expect tab.texts(css(".saving strong")) == ["45.8 ms"]
+  expect tab.texts(css(".shifts li:not(.total)"))
+    == ["Bank −91.5 ms", "Fraud +47.4 ms", "Database +5.2 ms", "Payments −7.0 ms"]
 }

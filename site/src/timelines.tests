@@ -14,8 +14,8 @@ test "each call is placed in time, and is critical, has time to spare or isn't w
 }
 
 test "a call has its caller's time to spare as well as its own" {
-  rates = Call(:find_rates, [:wait([leaf(:ask_carrier, 30), leaf(:ask_carrier, 25)])])
-  trace = Call(:place_order, [:wait([rates, leaf(:ask_bank, 100)])])
+  rates = Call(:find_rates, [:wait([leaf(:quote_rate, 30), leaf(:quote_rate, 25)])])
+  trace = Call(:place_order, [:wait([rates, leaf(:approve_charge, 100)])])
   expect timeline(trace).map(span => span.standing)
     == [:critical, :spare(70), :spare(70), :spare(75), :critical]
 }

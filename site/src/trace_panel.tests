@@ -31,17 +31,31 @@ test "the median request is shown first, and its chain adds up to its duration" 
 test "a speedup replays the request, and its chain moves to another call" {
   tab = open_tab("/")
   tab.type("Request by percentile", "0")
+  tab.type("Service to speed up", "Bank")
   tab.type("Cut its time by", "100")
   request = by_duration()[0]
-  root = timed(request.trace, Speedup { service: :payments, cut: 100 })
-  fraud = root.children[5]
+  root = timed(request.trace, Speedup { service: :bank, cut: 100 })
+  (fraud, payments) = (root.children[5], root.children[6])
 
   expect tab.texts(css(".chain .figure"))
     == [mean_text(request.trace.duration, 1), mean_text(root.end, 1)]
   expect shown_sum(tab) == "{terms(root)} = {mean_text(root.end, 1)}"
   expect tab.texts(css(".lane.service-fraud .standing")) == ["on the chain"]
   expect tab.texts(css(".lane.service-payments .standing"))[0]
-    == "{mean_text(fraud.end - fraud.start, 1)} to spare"
+    == "{mean_text(fraud.end - payments.end, 1)} to spare"
+}
+
+test "the sum ends with Bank and Carrier, and a cut of Bank leaves Payments time to spare" {
+  set_time_limit(120s)
+  tab = open_tab("/")
+  expect tab.has_text(css(".trace h2"), "Request 649 from")
+  expect shown_sum(tab)
+    == "Checkout 18.1 ms + Cart 15.5 ms + Shipping 9.9 ms + Payments 15.1 ms + Orders 16.2 ms"
+      + " + Database 35.9 ms + Bank 128.4 ms + Carrier 175.8 ms = 414.9 ms"
+
+  tab.type("Service to speed up", "Bank")
+  expect tab.texts(css(".chain .figure")) == ["414.9 ms", "372.4 ms"]
+  expect tab.texts(css(".lane.service-payments .figure")) == ["79.3 ms", "21.7 ms to spare"]
 }
 
 test "a cut of Email shortens its receipt, and not the request" {
@@ -88,7 +102,7 @@ test "a call stays folded if another is folded while it makes no calls" {
   expect tab.count(css("[aria-expanded] .lane.service-shipping")) == 0
   tab.click(css(".lane.service-cart"))
   tab.click(css(".release:nth-child(2)"))
-  expect tab.count(css(".lane.service-shipping")) == 1
+  expect tab.count(css(".lane:is(.service-shipping, .service-carrier)")) == 1
 }
 
 fn tips_after(tab: BrowserTab, key: Str) -> List<Text> {

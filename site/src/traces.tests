@@ -6,7 +6,7 @@ test "a call lasts for its work and its slowest parallel calls, but not for what
 }
 
 test "the first of two equally slow calls is the slowest" {
-  expect slowest([leaf(:load_cart, 5), leaf(:find_rates, 9), leaf(:ask_bank, 9)]) == 1
+  expect slowest([leaf(:load_cart, 5), leaf(:find_rates, 9), leaf(:approve_charge, 9)]) == 1
 }
 
 test "waiting for nothing takes no time" { expect Call(:place_order, [:wait([])]).duration == 0 }

@@ -71,7 +71,7 @@ fn Visit.reserve_stock(edit self) -> Call {
 }
 
 fn Visit.find_rates(edit self) -> Call {
-  asked = Call(:find_rates, [@work(6.0), :wait(@leaves(2, :ask_carrier, 115.0)), @work(5.0)])
+  asked = Call(:find_rates, [@work(6.0), :wait(@leaves(2, :quote_rate, 115.0)), @work(5.0)])
   cached = @leaf(:find_rates, 12.0)
   is_hit = @rng.chance(0.85)
   if @release.includes(:cached_rates) and is_hit { cached } else { asked }
@@ -94,8 +94,8 @@ fn Visit.authorize_card(edit self) -> Call {
   var steps: List<Step> = [@work(9.0)]
 
   // Now and then the bank times out, and has to be asked again.
-  if @rng.chance(0.04) { steps.push(:wait([@leaf(:ask_bank, 330.0)])) }
-  steps.push(:wait([@leaf(:ask_bank, 140.0)]))
+  if @rng.chance(0.04) { steps.push(:wait([@leaf(:approve_charge, 330.0)])) }
+  steps.push(:wait([@leaf(:approve_charge, 140.0)]))
   steps.push(@work(6.0))
   Call(:authorize_card, steps)
 }

@@ -1,4 +1,5 @@
 import ./profiles { Profile }
+import ./replays { Speedup, replay }
 import ./requests { profile_of }
 import ./selections { in_release }
 import ./services { Service }
@@ -37,6 +38,11 @@ test "the faster Recommender slows nothing, and gains no more than an instant on
   expect 0 <= before.duration - after.duration <= before.best_gain(:recommender)
 }
 
+fn saved_by_instant_rates(trace: Call) -> Int {
+  no_carrier = replay(trace, Speedup { service: :carrier, cut: 100 })
+  trace.duration - replay(no_carrier, Speedup { service: :shipping, cut: 100 }).duration
+}
+
 test "a release changes only the work that its card names, and moves checkout that way" (
   seed: Int,
 ) {
@@ -54,8 +60,13 @@ test "a release changes only the work that its card names, and moves checkout th
       :big_fraud_model => expect changed == [:fraud] and gain <= 0
 
       // A few customers can all miss the cache.
-      :cached_rates =>
-        expect changed is [] | [:shipping] and 0 <= gain <= before.best_gain(:shipping)
+      :cached_rates => {
+        most = in_release(requests, Release.all[at - 1])
+          .sum(request => saved_by_instant_rates(request.trace))
+
+        // Shipping's own work is drawn afresh for a hit, and can come to the same total by chance.
+        expect changed is [] | [:shipping, :carrier] | [:carrier] and 0 <= gain <= most
+      }
     }
   }
 }

@@ -25,7 +25,7 @@ test "the tree has the waits and the durations of the selected release" {
 
   // Each request asks two carriers.
   carriers = roots.flat_map(root => root.children[3].children)
-  expect figures_of(tab, "shipping")[3]
+  expect figures_of(tab, "carrier")[1]
     == mean_text(carriers.sum(call => call.end - call.start), 800)
 }
 
@@ -79,4 +79,20 @@ test "a folded branch stays folded as the selection changes" {
   expect tab.count(css(".call-rows .branch")) == 17
   tab.click(css(".branch.service-pricing"))
   expect tab.count(css(".call-rows .branch")) == 19
+}
+
+test "Bank and Carrier are under their callers, whose waits include them" {
+  tab = open_tab("/")
+  expect tab.texts(
+    css(":is(.service-shipping, .service-carrier).branch > :is(.operation-name, strong)")
+  ) == ["Shipping find rates", "86.1 ms", "Carrier quote", "79.5 ms"]
+  expect tab.texts(
+    css(":is(.service-payments, .service-bank).branch > :is(.operation-name, strong)")
+  ) == ["Payments authorize", "127.7 ms", "Bank approve", "117.2 ms"]
+
+  tab.click(css(".branch.service-payments"))
+  expect (tab.count(css(".branch.service-bank")), tab.count(css(".branch.service-carrier")))
+    == (0, 1)
+  tab.click(css(".branch.service-shipping"))
+  expect tab.count(css(".branch.service-carrier")) == 0
 }
