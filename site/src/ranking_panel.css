@@ -1,4 +1,5 @@
 .service { display: grid; grid-template-columns: 1fr; gap: 2px; width: 100%; min-height: 0; padding: 0; text-align: start }
+.outside { font-size: .75rem }
 .track { height: 7px }
 
 .ranking { border: 0; background: none }

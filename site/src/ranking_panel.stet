@@ -46,13 +46,18 @@ view Cell(row: Rank, field: Text) {
 }
 
 view ServiceBars(row: Rank) {
+  live place = if row.service.is_outside { ", outside the shop" } else { "" }
+
   <button
     class="plain service service-{row.service.name}"
-    aria-label="Speed up {row.service.label}"
+    aria-label="Speed up {row.service.label}{@place}"
     aria-pressed={row.service == dashboard.speedup.service}
     on.click={dashboard.try_service(row.service)}
   >
-    <ServiceName service={row.service}/>
+    <span>
+      <ServiceName service={row.service}/>
+      if row.service.is_outside { " " <small class="outside muted">"outside"</small> }
+    </span>
     <span class="track">
       <span class="bar pale" style.width="{share(row.work, @most_work)}%"></span>
       <span class="bar solid" style.width="{share(row.waited, @most_work)}%"></span>

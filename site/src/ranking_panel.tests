@@ -48,3 +48,11 @@ test "Bank and Carrier have rows of their own, far above their callers" {
 
   expect tab.texts(css(".percentiles dd")) == ["414.9 ms", "449.1 ms", "719.8 ms"]
 }
+
+test "only Bank and Carrier say that they're outside, to a screen reader too" {
+  tab = open_tab("/")
+  expect tab.texts(css(".ranking td", showing: "outside")) == ["Bank outside", "Carrier outside"]
+  spoken = Service.all.map(service => tab.name_of(css(".service.service-{service.name}")))
+  expect spoken.filter(name => name.contains("outside"))
+    == ["Speed up Bank, outside the shop", "Speed up Carrier, outside the shop"]
+}

@@ -36,6 +36,9 @@ view Controls() {
   >
     for service in Service.all { <option value={service.name}>{service.label}</option> }
   </select>
+  if dashboard.speedup.service.is_outside {
+    <p class="outside muted">"{dashboard.speedup.service.label} is outside the shop."</p>
+  }
   <label>
     <span class="row">
       "Cut its time by" <strong class="end">"{dashboard.speedup.cut}%"</strong>

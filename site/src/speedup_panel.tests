@@ -187,3 +187,15 @@ test "halving Bank moves the wait to Fraud, and off the Payments that called it"
   expect tab.texts(css(".shifts li:not(.total)"))
     == ["Bank −91.5 ms", "Fraud +47.4 ms", "Database +5.2 ms", "Payments −7.0 ms"]
 }
+
+test "the panel says when the chosen service is outside the shop, even with nothing selected" {
+  set_time_limit(120s)
+  tab = open_tab("/")
+  tab.click("Speed up Carrier, outside the shop")
+  expect tab.texts(css("aside .outside")) == ["Carrier is outside the shop."]
+  tab.click("Speed up Shipping")
+  expect not tab.has_text(css("aside"), "outside")
+  tab.type("Longest duration in ms", "0")
+  tab.type("Service to speed up", "Bank")
+  expect tab.texts(css("aside .outside")) == ["Bank is outside the shop."]
+}
