@@ -12,7 +12,7 @@ import ./traffic
 var seed = 1
 pub var release: Release? = none
 pub var brush = everything
-pub var speedup = Speedup { service: :payments, cut: 0 }
+pub var speedup = Speedup { service: :database, cut: 0 }
 
 pub live invented = traffic.invent(@seed)
 pub live released = in_release(@invented, @release)

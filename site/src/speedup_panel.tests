@@ -16,6 +16,12 @@ fn wait_for(roots: [Timed], service: Service) -> Int {
   time_of(roots.flat_map(root => root.blames()), service)
 }
 
+test "the page opens with Database chosen, and no cut" {
+  tab = open_tab("/")
+  expect (tab.value("Service to speed up"), tab.value("Cut its time by")) == ("database", "0")
+  expect tab.texts(css(".ranking [aria-pressed=true]")) == ["Database"]
+}
+
 test "the saving, the shifts and the curve are those of the selected traces" {
   set_time_limit(120s)
   tab = open_tab("/")
