@@ -7,6 +7,7 @@ import ./releases { Release }
 import ./requests { profile_of }
 import ./selections { in_release }
 import ./services { Service }
+import ./traffic { requests_per_release }
 
 data Card { release: Release?, profile: Profile, mean: Int }
 
@@ -32,6 +33,7 @@ pub view ReleasePicker() {
         <Waits card={card}/>
       </button>
     }
+    <p class="note customers">"Every release serves the same {requests_per_release} customers."</p>
   </div>
 }
 

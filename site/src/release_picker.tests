@@ -28,3 +28,7 @@ test "the brush stays as the release changes" {
   tab.click(css(".release:first-child"))
   expect tab.texts(css("#selection")) == ["{slow.size} of 2,000 requests, 600 ms or more"]
 }
+
+test "the cards say that their customers are the same" {
+  expect open_tab("/").has_text(css(".releases"), "Every release serves the same 400 customers.")
+}
