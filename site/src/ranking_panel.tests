@@ -1,4 +1,4 @@
-import test_tabs { css, open_tab }
+import test_tabs { BrowserTab, css, open_tab }
 import ./model { mean_text, time_of, timed }
 import ./replays { Speedup }
 import ./services { Service }
@@ -55,4 +55,16 @@ test "only Bank and Carrier say that they're outside, to a screen reader too" {
   spoken = Service.all.map(service => tab.name_of(css(".service.service-{service.name}")))
   expect spoken.filter(name => name.contains("outside"))
     == ["Speed up Bank, outside the shop", "Speed up Carrier, outside the shop"]
+}
+
+fn names_in(tab: BrowserTab) -> List<Text> { tab.texts(css(".ranking .service-name")) }
+
+test "a click on a column puts the largest first, and another reverses that" {
+  tab = open_tab("/")
+  tab.click("Can save")
+  expect names_in(tab)[..3] == ["Database", "Bank", "Carrier"]
+  tab.click("Can save")
+  expect names_in(tab)[..2] == ["Email", "Recommender"]
+  tab.click("Work")
+  expect names_in(tab)[..3] == ["Recommender", "Database", "Carrier"]
 }
