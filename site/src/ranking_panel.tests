@@ -1,3 +1,4 @@
+import random
 import test_tabs { BrowserTab, css, open_tab }
 import ./model { mean_text, time_of, timed }
 import ./replays { Speedup }
@@ -67,4 +68,35 @@ test "a click on a column puts the largest first, and another reverses that" {
   expect names_in(tab)[..2] == ["Email", "Recommender"]
   tab.click("Work")
   expect names_in(tab)[..3] == ["Recommender", "Database", "Carrier"]
+}
+
+const headings: List<Text> = ["Waited", "Work", "Can save"]
+
+fn figures_under(tab: BrowserTab, column: Int) -> List<F64> {
+  tab.texts(css(".ranking td:nth-child({column + 2})"))
+    .map(text => text.replace(" ms", "").to_float() else panic("a figure is a number of ms"))
+}
+
+test "by mouse or keys, any new column has the largest first, and the same one is reversed" {
+  set_time_limit(240s)
+  tab = open_tab("/")
+  var rng = random.new(1), sorted_column = 0, is_descending = true
+  for _ in 0..40 {
+    column = rng.below(headings.size)
+    match rng.below(3) {
+      0 => tab.click(headings[column])
+      1 => tab.press_in(headings[column], "enter")
+      else => tab.press_in(headings[column], "space")
+    }
+
+    is_descending = column != sorted_column or not is_descending
+    sorted_column = column
+    if rng.chance(0.2) { tab.click(css(".release:nth-child({1 + rng.below(6)})")) }
+
+    shown = figures_under(tab, column)
+    expect shown.size == 14
+    expect shown == if is_descending { shown.sorted().reversed() } else { shown.sorted() }
+    expect tab.attribute(css(".ranking th", text: headings[column]), "aria-sort")
+      == if is_descending { "descending" } else { "ascending" }
+  }
 }
