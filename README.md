@@ -10,6 +10,7 @@ A tracing dashboard that adds up only the calls that held up each request, and e
 ## Using it
 
 - **Select requests.** Click a release, and drag across the histogram or move the thumbs under it. Drag the brush to slide it, click outside it to clear it, or press Escape to give up a drag. A press that moves under 4 pixels is a click. The service ranking and the merged call tree follow.
+- **Sort the ranking.** Choosing a new column puts the largest first, and choosing it again reverses that. Rows that tie keep the longer wait first, unless you choose another column with Shift held to settle them.
 - **Speed up a service.** Click it in the ranking, and move the slider. The selected traces are replayed into the histogram, and the side panel shows where the gain levels off and who takes over.
 - **Watch one request.** The last panel draws a trace with its critical chain, which jumps to another call as the slider moves. To see how long a piece took, point at it, or Tab to the chain and use the arrow keys.
 - **Fold a call.** Click it in either tree. It stays folded whatever is selected.

@@ -1,5 +1,5 @@
 // The services, in order of how long the selected requests waited for them.
-import extra/data_table
+import extra/data_table { Query, Sort }
 import ./dashboard
 import ./figures { ms, share }
 import ./rankings { Rank }
@@ -8,14 +8,16 @@ import ./service_name { ServiceName }
 live most_work = dashboard.ranks.map(row => row.work).max() else 0
 
 pub view RankingPanel() {
+  // The table's own order would start each column at the smallest, so it's given this one.
+  var sorts: List<Sort> = [Sort { field: "waited", is_descending: true }]
+  live query = Query { sort: @sorts.map(sort => sort.text()).join(",") }
   live columns = [
     data_table.column("service", "Service", sortable: false),
     data_table.column("waited", "Waited"),
     data_table.column("work", "Work"),
     data_table.column("gain", "Can save"),
   ]
-  live table =
-    data_table.table(dashboard.ranks, row => row.service.name, @columns, default_sort: "-waited")
+  live table = data_table.table(dashboard.ranks, row => row.service.name, @columns, @query)
 
   <section class="panel" aria-label="Service ranking">
     <hgroup>
@@ -32,8 +34,27 @@ pub view RankingPanel() {
       cards={false}
       empty="No requests are selected."
       cell={Cell}
-    />
+    >
+      view header(index, column) {
+        <data_table.Header
+          table={@table}
+          index={index}
+          column={column}
+          on.click={choose_column(edit @sorts, column.field, keeps_others: event.shift)}
+        />
+      }
+    </data_table.Table>
   </section>
+}
+
+// A new column has the largest first, and one that's chosen again is reversed.
+fn choose_column(edit sorts: List<Sort>, field: Str, keeps_others: Bool) {
+  if not keeps_others { sorts = sorts[..1].filter(sort => sort.field == field) }
+  if sorts.find_where(sort => sort.field == field) is some(at) {
+    sorts[at].is_descending = not sorts[at].is_descending
+  } else {
+    sorts.push(Sort { field, is_descending: true })
+  }
 }
 
 view Cell(row: Rank, field: Text) {

@@ -100,3 +100,21 @@ test "by mouse or keys, any new column has the largest first, and the same one i
       == if is_descending { "descending" } else { "ascending" }
   }
 }
+
+test "with Shift, a second column settles ties, and has the largest first too" {
+  set_time_limit(120s)
+  tab = open_tab("/")
+  tab.click(css(".release", showing: "v4.1"))
+  tab.type("Shortest duration in ms", "600")
+
+  // These requests wait for none of the three.
+  tab.press_in("Work", "shift+enter")
+  expect figures_under(tab, 0)[11..] == [0.0, 0.0, 0.0]
+  expect names_in(tab)[11..] == ["Recommender", "Email", "Inventory"]
+  tab.press_in("Work", "shift+enter")
+  expect names_in(tab)[11..] == ["Inventory", "Email", "Recommender"]
+
+  tab.click("Work")
+  expect tab.texts(css("th[aria-sort]")) == ["Work"]
+  expect names_in(tab)[..2] == ["Bank", "Recommender"]
+}
