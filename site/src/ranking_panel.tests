@@ -118,3 +118,13 @@ test "with Shift, a second column settles ties, and has the largest first too" {
   expect tab.texts(css("th[aria-sort]")) == ["Work"]
   expect names_in(tab)[..2] == ["Bank", "Recommender"]
 }
+
+test "the ranking doesn't scroll sideways at 320, 900 or 1230 pixels" {
+  set_time_limit(120s)
+  tab = open_tab("/")
+  tab.resize(each(320, 900, 1230), 900)
+  expect not tab.overflows_horizontally(css(".ranking"))
+  tab.click(css(".release", showing: "v4.1"))
+  tab.type("Shortest duration in ms", "600")
+  expect not tab.overflows_horizontally(css(".ranking"))
+}
