@@ -128,3 +128,33 @@ test "the ranking doesn't scroll sideways at 320, 900 or 1230 pixels" {
   tab.type("Shortest duration in ms", "600")
   expect not tab.overflows_horizontally(css(".ranking"))
 }
+
+fn fits(tab: BrowserTab) -> Bool {
+  (panel, table) =
+    (tab.bounding_box(css(".panel:has(.ranking)")), tab.bounding_box(css(".ranking table")))
+  panel.x <= table.x
+    and table.x + table.width <= panel.x + panel.width
+    and not tab.overflows_horizontally(css("html, .ranking, .ranking :is(td, button)"))
+}
+
+test "the ranking shows whole in a window of any width, however it's selected and sorted" {
+  set_time_limit(240s)
+  (release, shortest, is_sorted_by_all) =
+    each(("All", "0", false), ("v4.1", "600", true), ("v4.3", "900", false), ("v4.0", "1000", true))
+  tab = open_tab("/")
+  tab.click(css(".release", showing: release))
+  tab.type("Shortest duration in ms", shortest)
+
+  // Each heading that's sorted by is numbered, so they're widest when all are.
+  if is_sorted_by_all {
+    for heading in headings { tab.press_in(heading, "shift+enter") }
+  }
+
+  widths = List.filled_by(20, i => 320 + 10 * i) + List.filled_by(37, i => 540 + 30 * i)
+  misfits = widths.filter(width => {
+    tab.resize(width, 900)
+    not fits(tab)
+  })
+
+  expect misfits == []
+}
