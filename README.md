@@ -66,7 +66,8 @@ These hold for every trace and every selection. The files are in site/src.
 - In the merged tree: which row a call goes to, how the rows nest, and the "Each call" column.
 - In the close-up: when each call and each piece begins, which row a solid piece is in, and time to spare. That's tested by slowing a call by just that much, and then by a tenth of a millisecond more.
 - The order of "How the wait moves", and that it names no service twice.
-- Which service a finding names in a tie.
+- Which service a finding names in a tie, and the order that the ranking's headings give.
+- That the ranking shows whole, with no sideways scrolling, from 320 pixels up. It's tried at 57 widths.
 - That the invented traffic puts the bank's and the carriers' time in their own calls.
 - That a release changes only the work that its card names, which is tried on generated seeds.
 - The rest of the invented traffic, the gestures and keys, folding, how figures are written, and all that's drawn.

@@ -7,7 +7,24 @@
 .ranking :global(td:first-child) { width: 100% }
 .ranking :global(tr:has([aria-pressed=true])) { --row-background: var(--selected) }
 
-@media (width < 30rem) {
-  .ranking :global(:is(td, th)) { padding-inline: .2rem; font-size: .75rem }
-  .ranking :global(th button) { gap: 0; margin-inline: 0; padding-inline: 0; font-size: .75rem }
+/* The panel is narrow on a phone, and again wherever the merged tree just fits beside it. */
+.panel { container-type: inline-size }
+
+/* A column has room for "000.0 ms". If there's less, its words wrap, and aren't cut off. */
+@container (width < 28rem) {
+  .ranking :global(:is(td, th)) { padding-inline: 0; white-space: normal }
+  .ranking :global(td:first-child) { width: auto }
+  .ranking :global(td + td) { width: 8.75ch; padding-inline-start: .25rem }
+  .ranking :global(td:nth-child(4)) { width: 10ch }
+  .ranking :global(th button) { gap: 0; margin-inline: 0; padding-inline: 0; white-space: normal }
+}
+
+@container (width < 22rem) {
+  .ranking :global(:is(td, th, th button)) { font-size: .75rem }
+}
+
+/* "Can save" takes two lines here, and its arrow has to stay beside it. */
+@container (width < 18rem) {
+  .ranking :global(td:nth-child(n + 2)) { width: 8.5ch }
+  .ranking :global(th button) { width: min-content; text-align: end }
 }
