@@ -15,7 +15,7 @@ A tracing dashboard that adds up only the calls that held up each request, and e
 - **Watch one request.** The last panel draws a trace with its critical chain, which jumps to another call as the slider moves. To see how long a piece took, point at it, or Tab to the chain and use the arrow keys.
 - **Fold a call.** Click it in either tree. It stays folded whatever is selected.
 
-Try the Recommender, which does the most work and saves next to nothing. Then press "Slow tail", or see what Payments is worth before and after v4.3.
+Try the Recommender, which does the most work and saves next to nothing. Then press "Slow tail", or see what Bank can save in v4.2 and then in v4.3, where a slower Fraud runs beside it.
 
 ## The rules that it keeps
 
