@@ -19,7 +19,7 @@
 }
 .mean { justify-self: end; font-size: .8125rem; white-space: nowrap }
 .note { grid-column: 1 / -1; font-size: .75rem; color: var(--muted-foreground) }
-.customers { margin: 0 }
+.customers { margin: -.25rem 0 0 }
 .waits { grid-column: 1 / -1; display: flex; height: 9px; margin-top: .35rem }
 .waits span { background: var(--service) }
 

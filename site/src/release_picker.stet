@@ -33,8 +33,8 @@ pub view ReleasePicker() {
         <Waits card={card}/>
       </button>
     }
-    <p class="note customers">"Every release serves the same {requests_per_release} customers."</p>
   </div>
+  <p class="note customers">"Every release serves the same {requests_per_release} customers."</p>
 }
 
 view Waits(card: Card) {

@@ -30,5 +30,6 @@ test "the brush stays as the release changes" {
 }
 
 test "the cards say that their customers are the same" {
-  expect open_tab("/").has_text(css(".releases"), "Every release serves the same 400 customers.")
+  expect open_tab("/")
+    .has_text(css(".releases + p"), "Every release serves the same 400 customers.")
 }
