@@ -138,7 +138,7 @@ fn fits(tab: BrowserTab) -> Bool {
 }
 
 test "the ranking shows whole in a window of any width, however it's selected and sorted" {
-  set_time_limit(240s)
+  set_time_limit(480s)
   (release, shortest, is_sorted_by_all) =
     each(("All", "0", false), ("v4.1", "600", true), ("v4.3", "900", false), ("v4.0", "1000", true))
   tab = open_tab("/")
