@@ -23,6 +23,17 @@ A call takes steps in order. In each it works, or waits for some parallel calls,
 
 There are fourteen services. Bank and Carrier are outside the shop, and can be sped up like any other, since a shop can change its bank. The two findings at the top are advice to the shop's developers, so they choose among the other twelve. A tie there goes to the longer wait, and then by the services' fixed order.
 
+A *plan* keeps several cuts in order, with at most one row for each service and none at 0%.
+
+- "Add to plan" keeps the chosen service's cut as the last row. Choosing a planned service puts the slider at its planned cut. The slider then tries another cut in place of that one, which "Update plan" keeps in the same row, and which is otherwise forgotten.
+- Removing the chosen service's row puts the slider at 0%, whether by its own button or by "Clear plan". A cut that's being tried on a service with no row stays.
+- The histogram, its percentiles, "saved per request", "How the wait moves" and the close-up replay the plan and the slider's cut together. The gain curve shows what the chosen service adds to the plan's other cuts.
+- The plan's own figures are for the selected requests and the kept cuts, whatever the slider is trying. "Alone" is what a row saves by itself, and "Adds" is what it saves on top of the rows above it. Its 95th percentile is with those rows too.
+- "Try next" lists up to three of the shop's services that have no row, by what halving each would gain on top of the kept cuts, in the average or the 95th percentile. Gains that show the same go by the services' fixed order, and one that shows as 0.0 ms is left out.
+- The plan outlasts changes of release, brush and traffic. With nothing selected it can be edited, and shows no figures. A reload empties it.
+
+In the merged tree, "Waited" is per request and "Each call" is per call. So a row whose calls per selected request don't round to 1.0 shows them, as in "×3.6".
+
 ### Proved
 
 These hold for every trace and every selection. The files are in site/src.
