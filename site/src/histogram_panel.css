@@ -34,7 +34,18 @@ hgroup { flex: 1 1 17rem }
 .axis span { top: 2px; translate: -50%; white-space: nowrap }
 .axis .last { right: -16px; translate: none }
 
-.legend { position: absolute; top: 2px; right: 4px; margin: 0; padding: 0; list-style: none; font-size: .75rem }
+.legend {
+  display: flex;
+  flex-wrap: wrap;
+  justify-content: center;
+  gap: 0 1rem;
+  max-width: none;
+  min-height: 1lh;
+  margin: .25rem 0 0;
+  padding: 0;
+  list-style: none;
+  font-size: .75rem;
+}
 .legend li { margin: 0 }
 .legend li::before { content: "■ " / ""; color: var(--chart-1); opacity: .4 }
 .legend .after::before { color: var(--success-mark); opacity: 1 }

@@ -81,7 +81,7 @@ pub view HistogramPanel() {
       </div>
     </header>
     <div class="histogram-body">
-      <div><Plot/><Axis/><Thumbs/></div>
+      <div><Plot/><Axis/><Thumbs/><Legend/></div>
       <Percentiles/>
     </div>
   </section>
@@ -142,13 +142,17 @@ view Plot() {
         }
       }
     </svg>
-    if dashboard.is_replaying {
-      <ul class="legend">
-        <li>"As recorded"</li>
-        <li class="after">"{dashboard.speedup.service.label} cut {dashboard.speedup.cut}%"</li>
-      </ul>
-    }
   </div>
+}
+
+// This keeps its room when it's empty, so that the slider below doesn't jump as it leaves 0%.
+view Legend() {
+  <ul class="legend">
+    if dashboard.is_replaying {
+      <li>"As recorded"</li>
+      <li class="after">"{dashboard.speedup.service.label} cut {dashboard.speedup.cut}%"</li>
+    }
+  </ul>
 }
 
 view Axis() {

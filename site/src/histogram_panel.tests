@@ -195,3 +195,20 @@ test "no selection or speedup moves the histogram, in a window of any width" {
     expect places_by_width(tab).filter(place => not places.has(place)) == []
   }
 }
+
+test "the legend is clear of the plot, and moves nothing when it appears" {
+  set_time_limit(120s)
+  tab = open_tab("/")
+  tab.resize(each(320, 900, 1440), 900)
+  tab.click("Slow tail")
+  height = tab.bounding_box(css(".histogram-body")).height
+  tab.click("Speed up Recommender")
+  tab.type("Cut its time by", "100")
+  expect tab.texts(css(".legend li")) == ["As recorded", "Recommender cut 100%"]
+  expect tab.bounding_box(css(".histogram-body")).height == height
+
+  chart = tab.bounding_boxes(css(".plot, .axis, .histogram-body input"))
+  for entry in tab.bounding_boxes(css(".legend li")) {
+    expect not chart.any(part => part.overlaps(entry))
+  }
+}
