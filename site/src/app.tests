@@ -53,6 +53,11 @@ test "the best one to speed up is the shop's, though Bank and Carrier could save
   expect tab.texts(css(".finding .answer"))[1] == "Database can save 31.8 ms"
 }
 
+test "both findings say that they choose within the shop" {
+  expect open_tab("/").texts(css(".finding small"))
+    == ["Does the most work in the shop", "Best one to speed up in the shop"]
+}
+
 test "neither finding is Bank, where it does the most work and could save the most" {
   set_time_limit(120s)
   tab = open_tab("/")

@@ -14,6 +14,6 @@ h1 { margin: 0; font-size: 1.5rem; letter-spacing: -.02em }
 .answer { display: block; white-space: nowrap }
 
 @media (width < 40rem) {
-  .finding { width: calc(50% - .25rem) }
+  .finding { align-self: end; width: calc(50% - .25rem) }
   .answer { display: grid; height: 2lh }
 }

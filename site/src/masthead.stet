@@ -13,8 +13,8 @@ pub view Masthead() {
         "Invented traces from an online shop, counting only the calls that held up each request."
       </p>
     </hgroup>
-    <Finding label="Does the most work" rank={busiest(dashboard.ranks)}/>
-    <Finding label="Best one to speed up" rank={best_to_speed_up(dashboard.ranks)}/>
+    <Finding label="Does the most work in the shop" rank={busiest(dashboard.ranks)}/>
+    <Finding label="Best one to speed up in the shop" rank={best_to_speed_up(dashboard.ranks)}/>
     <button class="small ghost" on.click={dashboard.invent_again()}>
       <Icon name={icons.dices}/>"Invent new traffic"
     </button>
