@@ -2,16 +2,21 @@
 .branch {
   flex: 1;
   display: grid;
-  grid-template-columns: minmax(0, 1fr) calc(100cqw - 23rem) 4.1rem 4.1rem;
+  grid-template-columns: minmax(0, 1fr) calc(100cqw - 25.25rem) 4.1rem 4.1rem;
   align-items: center;
   font-size: .8125rem;
 }
 .panel { container-type: inline-size }
 .headings { padding: .5rem; border-bottom: 1px solid var(--border); color: var(--muted-foreground) }
 .figure { text-align: end; white-space: nowrap }
+
+/* A count goes under a name that leaves it no room, and is never cut off with the name. */
+.call { display: flex; flex-wrap: wrap; align-items: baseline; gap: 0 .3em; line-height: 1.15 }
+.count { font-size: .75rem }
+.panel :global([role=treeitem]) { height: auto; min-height: 1.75rem }
 .idle strong { font-weight: 400; color: var(--muted-foreground) }
 
 @container (width < 30rem) {
-  .branch { grid-template-columns: minmax(0, 1fr) max(3rem, 100cqw - 18rem) 4.1rem }
+  .branch { grid-template-columns: minmax(0, 1fr) max(3rem, 100cqw - 20.25rem) 4.1rem }
   .each { display: none }
 }

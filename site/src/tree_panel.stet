@@ -1,7 +1,7 @@
 // The selected requests' traces, merged into one call tree.
 import ./call_rows { CallRow, CallRows }
 import ./dashboard
-import ./figures { ms, share }
+import ./figures { calls_per_request, ms, share }
 import ./histograms { average }
 import ./merging { Branch }
 import ./requests { merged_branches }
@@ -23,7 +23,8 @@ pub view TreePanel() {
       <h2>"Where it waits"</h2>
       <p>
         "The selected traces as recorded, merged into one call tree. Each bar is the wait per "
-        "request, and is solid for the call's own work. The solid parts make up the whole request."
+        "request, and is solid for the call's own work. The solid parts make up the whole request. "
+        "A count such as ×2.0 is the calls per request."
       </p>
     </hgroup>
     <div>
@@ -46,7 +47,12 @@ view BranchRow(branch: Branch) {
   live left = share(branch.offset, @whole)
 
   <span class="branch service-{branch.operation.service.name}" class.idle={branch.waited == 0}>
-    <OperationName operation={branch.operation}/>
+    <span class="call">
+      <OperationName operation={branch.operation}/>
+      if calls_per_request(branch.calls, dashboard.selected.size) is some(count) {
+        " " <span class="count">{count}</span>
+      }
+    </span>
     <span class="track">
       <span
         class="bar pale"

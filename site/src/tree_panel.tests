@@ -84,15 +84,56 @@ test "a folded branch stays folded as the selection changes" {
 test "Bank and Carrier are under their callers, whose waits include them" {
   tab = open_tab("/")
   expect tab.texts(
-    css(":is(.service-shipping, .service-carrier).branch > :is(.operation-name, strong)")
+    css(":is(.service-shipping, .service-carrier).branch :is(.operation-name, strong)")
   ) == ["Shipping find rates", "86.1 ms", "Carrier quote", "79.5 ms"]
-  expect tab.texts(
-    css(":is(.service-payments, .service-bank).branch > :is(.operation-name, strong)")
-  ) == ["Payments authorize", "127.7 ms", "Bank approve", "117.2 ms"]
+  expect tab.texts(css(":is(.service-payments, .service-bank).branch :is(.operation-name, strong)"))
+    == ["Payments authorize", "127.7 ms", "Bank approve", "117.2 ms"]
 
   tab.click(css(".branch.service-payments"))
   expect (tab.count(css(".branch.service-bank")), tab.count(css(".branch.service-carrier")))
     == (0, 1)
   tab.click(css(".branch.service-shipping"))
   expect tab.count(css(".branch.service-carrier")) == 0
+}
+
+fn counted_calls(tab: BrowserTab) -> List<Text> { tab.texts(css(".call:has(.count)")) }
+
+test "a row that isn't called about once a request says how often it is" {
+  set_time_limit(120s)
+  tab = open_tab("/")
+  expect counted_calls(tab)
+    == ["Database lock row ×3.6", "Carrier quote ×1.7", "Recommender score ×6.0"]
+
+  // In the last release most rates are cached, and a slow request often asks the bank twice.
+  tab.click(css(".release:last-child"))
+  tab.type("Shortest duration in ms", "650")
+  roots =
+    traffic.invent(1)[1600..].map(request => timed(request.trace)).filter(root => root.end >= 6500)
+  var expected = List<Text>()
+  for path, merged in merged_by_path(roots) {
+    operation = path[path.size - 1]
+    count = ((10.0 * F64(merged.calls) / F64(roots.size)).round() / 10.0).to_fixed(1)
+    if count != "1.0" {
+      expected.push("{operation.service.label} {operation.label} ×{count}")
+    }
+  }
+
+  expect expected.any(row => row.starts_with("Carrier quote ×0."))
+  expect expected.any(row => row.starts_with("Bank approve"))
+  expect counted_calls(tab).sorted() == expected.sorted()
+}
+
+test "a count shows whole, in its own row and clear of the bars" {
+  set_time_limit(120s)
+  tab = open_tab("/")
+  for width in [320, 390, 530, 900, 1440] {
+    tab.resize(width, 900)
+    rows = tab.bounding_boxes(css("[role=treeitem]:has(.count)"))
+    tracks = tab.bounding_boxes(css(".branch:has(.count) .track"))
+    expect rows.size == 3
+    for at, count in tab.bounding_boxes(css(".count")) {
+      expect count.x + count.width <= tracks[at].x
+      expect rows[at].y <= count.y and count.y + count.height <= rows[at].y + rows[at].height
+    }
+  }
 }
