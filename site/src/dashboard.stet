@@ -20,8 +20,9 @@ pub live selected = under_brush(@released, @brush)
 pub live durations = @selected.map(request => request.trace.duration)
 pub live profile = profile_of(@selected)
 pub live ranks = rank(@profile)
+pub live cuts = @speedup.alone()
 pub live is_replaying = @speedup.cut > 0 and not @selected.is_empty()
-pub live replayed = replayed_durations(@selected, @speedup)
+pub live replayed = replayed_durations(@selected, @cuts)
 
 pub fn per_request(total: Int) -> Int { average(total, @selected.size) }
 

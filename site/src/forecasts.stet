@@ -1,7 +1,7 @@
-// What a speedup would do to a whole selection of requests.
+// What speedups would do to a whole selection of requests.
 import ./chains { waited_for }
 import ./profiles { waits, waits_add_up }
-import ./replays { Percent, Speedup, call_time, replay, replayed_duration, saved_by }
+import ./replays { Cuts, Percent, Speedup, call_time, replay, replayed_duration, saved_by }
 import ./requests { Request, are_numbered_in_order, profile_of }
 import ./savings { deeper_is_no_worse, never_slower, saves_at_most_its_share }
 import ./services { Service }
@@ -11,12 +11,12 @@ import ./traces { Call, Ticks }
 pub const cut_step = 5
 const curve_size = 100 / cut_step + 1
 
-pub fn replayed_durations(requests: [Request], speedup: Speedup) -> List<Ticks> {
+pub fn replayed_durations(requests: [Request], cuts: Cuts) -> List<Ticks> {
   claim result.size == requests.size
-  claim every i in 0..requests.size { result[i] == call_time(requests[i].trace, speedup) }
-  claim result.sum(time => Int(time)) == requests.sum(request => call_time(request.trace, speedup))
+  claim every i in 0..requests.size { result[i] == call_time(requests[i].trace, cuts) }
+  claim result.sum(time => Int(time)) == requests.sum(request => call_time(request.trace, cuts))
 
-  requests.map(request => replayed_duration(request.trace, speedup))
+  requests.map(request => replayed_duration(request.trace, cuts))
 }
 
 // What each request saves at each step of one service's slider, by the request's number. Replaying
@@ -46,7 +46,7 @@ pub fn Gains.new(requests: [Request], service: Service) -> Gains {
 spec fn saved_at(trace: Call, service: Service, step: Int) -> Int {
   require 0 <= step < curve_size
 
-  saved_by(trace, Speedup { service, cut: step * cut_step })
+  saved_by(trace, Speedup { service, cut: step * cut_step }.alone())
 }
 
 spec fn are_gains_of(gains: [Int], trace: Call, service: Service) -> Bool {
@@ -58,7 +58,8 @@ fn gains_of(trace: Call, service: Service) -> List<Int> {
   claim are_gains_of(result, trace, service)
 
   List.filled_by(curve_size, i => {
-    trace.duration - replayed_duration(trace, Speedup { service, cut: Percent(i * cut_step) })
+    trace.duration
+      - replayed_duration(trace, Speedup { service, cut: Percent(i * cut_step) }.alone())
   })
 }
 
@@ -96,7 +97,7 @@ pub proof fn curve_is_of_the_replays(gains: Gains, selected: [Request], step: In
   spec speedup = Speedup { service: gains.service, cut: step * cut_step }
   claim if gains.curve(selected) returns curve
       and profile_of(selected) returns profile
-      and replayed_durations(selected, speedup) returns replayed {
+      and replayed_durations(selected, speedup.alone()) returns replayed {
     curve[step] == profile.duration - replayed.sum(time => Int(time))
       and curve[curve_size - 1] == profile.best_gain(gains.service)
   }
@@ -105,7 +106,7 @@ pub proof fn curve_is_of_the_replays(gains: Gains, selected: [Request], step: In
     first = selected[..count]
     first.sum(request => saved_at(request.trace, gains.service, step))
       == first.sum(request => request.trace.duration)
-        - first.sum(request => call_time(request.trace, speedup))
+        - first.sum(request => call_time(request.trace, speedup.alone()))
   }
 }
 
@@ -121,56 +122,60 @@ pub proof fn curve_is_under_its_line(selected: [Request], service: Service, step
   if selected.last() is some(last) {
     speedup = Speedup { service, cut: step * cut_step }
     curve_is_under_its_line(selected[..selected.size - 1], service, step)
-    never_slower(last.trace, speedup)
+    never_slower(last.trace, speedup.alone())
     saves_at_most_its_share(last.trace, speedup)
     if step > 0 {
-      deeper_is_no_worse(last.trace, Speedup { service, cut: (step - 1) * cut_step }, speedup)
+      deeper_is_no_worse(
+        last.trace,
+        Speedup { service, cut: (step - 1) * cut_step }.alone(),
+        speedup.alone(),
+      )
     }
   }
 }
 
-// How much longer the requests wait for a service after a speedup, in total.
+// How much longer the requests wait for a service after some cuts, in total.
 pub data Shift { key service: Service, change: Int }
 
-spec fn change_in_wait(requests: [Request], speedup: Speedup, service: Service) -> Int {
-  requests.sum(request => waited_for(replay(request.trace, speedup), service))
+spec fn change_in_wait(requests: [Request], cuts: Cuts, service: Service) -> Int {
+  requests.sum(request => waited_for(replay(request.trace, cuts), service))
     - requests.sum(request => waited_for(request.trace, service))
 }
 
-spec fn change_in_duration(requests: [Request], speedup: Speedup) -> Int {
-  requests.sum(request => call_time(request.trace, speedup))
+spec fn change_in_duration(requests: [Request], cuts: Cuts) -> Int {
+  requests.sum(request => call_time(request.trace, cuts))
     - requests.sum(request => request.trace.duration)
 }
 
-// Returns the service that was sped up, and then those that take its place on the chains, with the
+// Returns the `leading` services in their order, and then the others whose wait changes, with the
 // largest first.
-pub fn shifts(requests: [Request], speedup: Speedup) -> List<Shift> {
+pub fn shifts(requests: [Request], cuts: Cuts, leading: [Service]) -> List<Shift> {
   claim every shift in result {
-    shift.change == change_in_wait(requests, speedup, shift.service)
+    shift.change == change_in_wait(requests, cuts, shift.service)
   }
 
   claim every service in Service.all {
-    if service == speedup.service or change_in_wait(requests, speedup, service) != 0 {
+    if leading.has(service) or change_in_wait(requests, cuts, service) != 0 {
       any shift in result { shift.service == service }
     }
   }
 
   // The shifts add up exactly to the change in the requests' durations.
-  claim result.sum(shift => shift.change) == change_in_duration(requests, speedup)
+  claim result.sum(shift => shift.change) == change_in_duration(requests, cuts)
 
-  var found = all_shifts(requests, speedup)
-  found.retain(shift => shift.change != 0 or shift.service == speedup.service)
-  found.sorted_by(shift => (shift.service != speedup.service, -shift.change))
+  var found = all_shifts(requests, cuts)
+  found.retain(shift => shift.change != 0 or leading.has(shift.service))
+  found.sorted_by(shift => (leading.find(shift.service) else leading.size, -shift.change))
 }
 
-fn all_shifts(requests: [Request], speedup: Speedup) -> List<Shift> {
+fn all_shifts(requests: [Request], cuts: Cuts) -> List<Shift> {
   claim result.size == Service.all.size
   claim every at, shift in result {
     shift.service == Service.all[at]
-      and shift.change == change_in_wait(requests, speedup, shift.service)
+      and shift.change == change_in_wait(requests, cuts, shift.service)
   }
 
-  claim result.sum(shift => shift.change) == change_in_duration(requests, speedup)
+  claim result.sum(shift => shift.change) == change_in_duration(requests, cuts)
 
   recorded = profile_of(requests)
   proof waits_add_up(recorded)
@@ -180,13 +185,13 @@ fn all_shifts(requests: [Request], speedup: Speedup) -> List<Shift> {
     invariant every at, shift in found {
       shift.service == Service.all[at]
         and shift.change + recorded.waited_on(shift.service)
-          == requests[..count].sum(done => waited_for(replay(done.trace, speedup), shift.service))
+          == requests[..count].sum(done => waited_for(replay(done.trace, cuts), shift.service))
     }
 
     invariant found.sum(shift => shift.change) + recorded.duration
-      == requests[..count].sum(done => call_time(done.trace, speedup))
+      == requests[..count].sum(done => call_time(done.trace, cuts))
 
-    for at, time in waits(replay(request.trace, speedup)) { found[at].change += time }
+    for at, time in waits(replay(request.trace, cuts)) { found[at].change += time }
   }
 
   found

@@ -1,4 +1,4 @@
-import ./samples { Kind, Sketch, leaf, operations, small_order }
+import ./samples { Sketch, Tweak, leaf, small_order, together }
 
 fn two_orders() -> List<Request> {
   [Request(1, :baseline, small_order()), Request(2, :baseline, small_order())]
@@ -20,7 +20,7 @@ test "the curve is of just the selected requests" {
 }
 
 test "the wait moves to Shipping, and off the Database that Pricing called" {
-  expect shifts(two_orders(), Speedup { service: :pricing, cut: 100 }) == [
+  expect shifts(two_orders(), Speedup { service: :pricing, cut: 100 }.alone(), [:pricing]) == [
     Shift { service: :pricing, change: -100 },
     Shift { service: :shipping, change: 160 },
     Shift { service: :database, change: -100 },
@@ -28,13 +28,25 @@ test "the wait moves to Shipping, and off the Database that Pricing called" {
 }
 
 test "a service that nobody waits for is still listed, with no change" {
-  expect shifts(two_orders(), Speedup { service: :email, cut: 100 })
+  expect shifts(two_orders(), Speedup { service: :email, cut: 100 }.alone(), [:email])
     == [Shift { service: :email, change: 0 }]
 }
 
-test "the shifts add up to the change in duration" (sketch: Sketch, kind: Kind, cut: Percent) {
+test "the leading services come first and in their order, however their waits change" {
+  cuts =
+    together([Speedup { service: :pricing, cut: 100 }, Speedup { service: :checkout, cut: 50 }])
+  expect shifts(two_orders(), cuts, [:checkout, :email, :pricing]) == [
+    Shift { service: :checkout, change: -30 },
+    Shift { service: :email, change: 0 },
+    Shift { service: :pricing, change: -100 },
+    Shift { service: :shipping, change: 160 },
+    Shift { service: :database, change: -100 },
+  ]
+}
+
+test "the shifts add up to the change in duration" (sketch: Sketch, tweaks: List<Tweak>) {
   one = [Request(1, :baseline, sketch.call())]
-  speedup = Speedup { service: operations[kind].service, cut }
-  expect shifts(one, speedup).sum(shift => shift.change)
-    == replayed_durations(one, speedup)[0] - one[0].trace.duration
+  cuts = together(tweaks.map(tweak => tweak.speedup()))
+  expect shifts(one, cuts, []).sum(shift => shift.change)
+    == replayed_durations(one, cuts)[0] - one[0].trace.duration
 }

@@ -1,8 +1,8 @@
 // A plain model to check the page against. It finds a chain as a tracing tool would, from nothing
 // but timestamps, and shares no code with chains.stet or replays.stet.
 import ./chains { critical_chain }
-import ./replays { Percent, Speedup, replay }
-import ./samples { Kind, Sketch, operations }
+import ./replays { Speedup, replay }
+import ./samples { Sketch, Tweak, together }
 import ./services { Operation, Service }
 import ./traces { Call }
 
@@ -21,20 +21,23 @@ pub data Blame { operation: Operation, path: List<Operation>, start: Int, end: I
 
 pub const unchanged = Speedup { service: :checkout, cut: 0 }
 
-pub fn timed(
+pub fn timed(call: Call, speedup: Speedup = unchanged) -> Timed { timed_with(call, [speedup]) }
+
+// A later speedup of a service takes the place of an earlier one.
+pub fn timed_with(
   call: Call,
-  speedup: Speedup = unchanged,
+  speedups: [Speedup],
   start: Int = 0,
   callers: [Operation] = [],
 ) -> Timed {
   path = callers + [call.operation]
-  cut = if call.operation.service == speedup.service { speedup.cut } else { 0 }
+  cut = speedups.last_where(speedup => speedup.service == call.operation.service)?.cut else 0
   var now = start, children = List<Timed>(), sent = List<Timed>()
   for step in call.steps {
     if step is :work(time) { now += (time * (100 - cut)).ceil_div(100) }
-    if step is :send(child) { sent.push(timed(child, speedup, now, path)) }
+    if step is :send(child) { sent.push(timed_with(child, speedups, now, path)) }
     if step is :wait(calls) {
-      children.append(calls.map(child => timed(child, speedup, now, path)))
+      children.append(calls.map(child => timed_with(child, speedups, now, path)))
     }
 
     for child in children { now = max(now, child.end) }
@@ -100,14 +103,10 @@ fn moments(service: Service, start: Int, end: Int) -> List<(Int, Service)> {
   List.filled_by(end - start, i => (start + i, service))
 }
 
-test "a replay's chain is the one that its timestamps give" (
-  sketch: Sketch,
-  kind: Kind,
-  cut: Percent,
-) {
-  speedup = Speedup { service: operations[kind].service, cut }
-  chain = critical_chain(replay(sketch.call(), speedup))
-  blames = timed(sketch.call(), speedup).blames()
+test "a replay's chain is the one that its timestamps give" (sketch: Sketch, tweaks: List<Tweak>) {
+  speedups = tweaks.map(tweak => tweak.speedup())
+  chain = critical_chain(replay(sketch.call(), together(speedups)))
+  blames = timed_with(sketch.call(), speedups).blames()
   expect chain.flat_map(piece => moments(piece.service, piece.start, piece.end))
     == blames.flat_map(blame => moments(blame.operation.service, blame.start, blame.end))
 }

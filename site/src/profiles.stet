@@ -34,25 +34,26 @@ pub fn Profile.new(trace: Call) -> Profile {
   claim every service: Service { result.waited_on(service) == waited_for(trace, service) }
   claim every service: Service { result.work_of(service) == work_in(trace, service) }
   claim every service: Service {
-    result.best_gain(service) == saved_by(trace, Speedup { service, cut: 100 })
+    result.best_gain(service) == saved_by(trace, Speedup { service, cut: 100 }.alone())
   }
 
   prove every service: Service {
     0
-      <= saved_by(trace, Speedup { service, cut: 100 })
+      <= saved_by(trace, Speedup { service, cut: 100 }.alone())
       <= waited_for(trace, service)
       <= work_in(trace, service)
   } by {
-    never_slower(trace, Speedup { service, cut: 100 })
+    never_slower(trace, Speedup { service, cut: 100 }.alone())
     saves_at_most_its_share(trace, Speedup { service, cut: 100 })
     waits_only_for_work(trace, service)
   }
 
   var busy = zeros()
   add_work(edit busy, trace)
-  gain = Service.all.map(
-    service => trace.duration - replayed_duration(trace, Speedup { service, cut: 100 })
-  )
+  gain = Service.all.map(service => {
+    trace.duration - replayed_duration(trace, Speedup { service, cut: 100 }.alone())
+  })
+
   Profile { requests: 1, duration: trace.duration, waited: waits(trace), busy, gain }
 }
 

@@ -1,8 +1,8 @@
 import ./chains { critical_chain }
-import ./samples { Sketch, leaf, operations, small_order }
+import ./samples { Sketch, leaf, operations, small_order, together }
 
 fn with_cut(service: Service, cut: Percent) -> Int {
-  replayed_duration(small_order(), Speedup { service, cut })
+  replayed_duration(small_order(), Speedup { service, cut }.alone())
 }
 
 test "a speedup saves time only until another parallel call is the slowest" {
@@ -14,7 +14,7 @@ test "a speedup saves time only until another parallel call is the slowest" {
 }
 
 test "the chain moves to the call that has become the slowest" {
-  faster = replay(small_order(), Speedup { service: :pricing, cut: 50 })
+  faster = replay(small_order(), Speedup { service: :pricing, cut: 50 }.alone())
   expect critical_chain(faster).map(piece => piece.service) == [:checkout, :shipping, :checkout]
 }
 
@@ -24,7 +24,7 @@ test "a service that nobody waits for saves nothing" {
 }
 
 test "a cut of Email shortens the receipt, though nobody waits for it" {
-  faster = replay(small_order(), Speedup { service: :email, cut: 30 })
+  faster = replay(small_order(), Speedup { service: :email, cut: 30 }.alone())
   var steps = copy small_order().steps
   steps[2] = :send(leaf(:send_receipt, 350))
   expect faster.steps == steps
@@ -34,7 +34,19 @@ test "a speedup leaves alone the other services that it calls" {
   expect with_cut(:checkout, 100) == 100
 }
 
+test "two cuts save more together than apart, where each was in the other's way" {
+  (pricing, shipping) =
+    (Speedup { service: :pricing, cut: 100 }, Speedup { service: :shipping, cut: 50 })
+  expect (with_cut(:pricing, 100), with_cut(:shipping, 50)) == (110, 130)
+  expect replayed_duration(small_order(), together([pricing, shipping])) == 80
+}
+
+test "a second cut of a service takes the place of the first" {
+  halved = Speedup { service: :checkout, cut: 50 }
+  expect replayed_duration(small_order(), together([halved, halved])) == 115
+}
+
 test "a cut of nothing replays the same trace" (sketch: Sketch) {
   service = operations[sketch.kind].service
-  expect replay(sketch.call(), Speedup { service, cut: 0 }) == sketch.call()
+  expect replay(sketch.call(), Speedup { service, cut: 0 }.alone()) == sketch.call()
 }

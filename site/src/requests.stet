@@ -19,7 +19,7 @@ pub type Request {
   claim every service: Service { @profile.waited_on(service) == waited_for(@trace, service) }
   claim every service: Service { @profile.work_of(service) == work_in(@trace, service) }
   claim every service: Service {
-    @profile.best_gain(service) == saved_by(@trace, Speedup { service, cut: 100 })
+    @profile.best_gain(service) == saved_by(@trace, Speedup { service, cut: 100 }.alone())
   }
 
 pub fn Request.new(number: Int, release: Release, take trace: Call) -> Request {
@@ -45,7 +45,7 @@ pub fn profile_of(requests: [Request]) -> Profile {
   // "Can save" is just what replaying these requests with a whole cut saves.
   claim every service: Service {
     result.best_gain(service)
-      == requests.sum(request => saved_by(request.trace, Speedup { service, cut: 100 }))
+      == requests.sum(request => saved_by(request.trace, Speedup { service, cut: 100 }.alone()))
   }
 
   var total = Profile.empty()

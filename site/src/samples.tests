@@ -1,4 +1,5 @@
 // Traces for the other tests to use.
+import ./replays { Cuts, Percent, Speedup, no_cuts }
 import ./services { Operation }
 import ./traces { Call, Step, Ticks }
 
@@ -40,4 +41,15 @@ fn Move.step(self) -> Step {
     :wait(sketches) => :wait(sketches.map(sketch => sketch.call()))
     :send(sketch) => :send(sketch.call())
   }
+}
+
+// A generated speedup, of a service that sketches have.
+pub data Tweak { kind: Kind, cut: Percent }
+
+pub fn Tweak.speedup(self) -> Speedup { Speedup { service: operations[@kind].service, cut: @cut } }
+
+pub fn together(speedups: [Speedup]) -> Cuts {
+  var cuts = no_cuts
+  for speedup in speedups { cuts = cuts.including(speedup) }
+  cuts
 }

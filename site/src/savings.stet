@@ -1,7 +1,7 @@
-// What a speedup can and can't save, proved for every trace. Nothing here runs.
+// What speedups can and can't save, proved for every trace. Nothing here runs.
 import ./chains { waited_for, waited_for_in_step }
 import ./profiles { work_in, work_in_step }
-import ./replays { Speedup, call_time, is_replay, step_time }
+import ./replays { Cuts, Speedup, call_time, is_replay, step_time }
 import ./services { Operation, Service }
 import ./traces { Call, Step, Ticks, slowest }
 
@@ -13,7 +13,7 @@ pub proof fn stops_at_the_next_slowest(
   speedup: Speedup,
 ) {
   require calls.has(other) and waited_for(other, speedup.service) == 0
-  claim step_time(:wait(calls), owner, speedup) >= other.duration
+  claim step_time(:wait(calls), owner, speedup.alone()) >= other.duration
 
   saves_at_most_its_share(other, speedup)
 }
@@ -21,12 +21,12 @@ pub proof fn stops_at_the_next_slowest(
 // Nobody is promised more than their cut of the time that the request waited for them. So a service
 // that isn't on the critical chain saves nothing.
 pub proof fn saves_at_most_its_share(call: Call, speedup: Speedup) {
-  claim (call.duration - call_time(call, speedup)) * 100
+  claim (call.duration - call_time(call, speedup.alone())) * 100
     <= waited_for(call, speedup.service) * speedup.cut
 
-  owner = call.operation.service
+  (owner, cuts) = (call.operation.service, speedup.alone())
   prove every step in call.steps {
-    (step.duration() - step_time(step, owner, speedup)) * 100
+    (step.duration() - step_time(step, owner, cuts)) * 100
       <= waited_for_in_step(step, owner, speedup.service) * speedup.cut
   } by {
     if step is :wait(calls) and slowest(calls) is some(at) {
@@ -37,29 +37,29 @@ pub proof fn saves_at_most_its_share(call: Call, speedup: Speedup) {
   // What's true of each step is true of the first few together.
   prove every count in 0..=call.steps.size {
     steps = call.steps[..count]
-    saved = steps.sum(step => step.duration()) - steps.sum(step => step_time(step, owner, speedup))
+    saved = steps.sum(step => step.duration()) - steps.sum(step => step_time(step, owner, cuts))
     saved * 100 <= steps.sum(step => waited_for_in_step(step, owner, speedup.service)) * speedup.cut
   }
 }
 
-// A speedup never makes a request slower.
-pub proof fn never_slower(call: Call, speedup: Speedup) {
-  claim call_time(call, speedup) <= call.duration
+// No cuts ever make a request slower.
+pub proof fn never_slower(call: Call, cuts: Cuts) {
+  claim call_time(call, cuts) <= call.duration
 
   prove every step in call.steps {
-    step_time(step, call.operation.service, speedup) <= step.duration()
+    step_time(step, call.operation.service, cuts) <= step.duration()
   } by {
     if step is :wait(calls) {
-      prove every child in calls { call_time(child, speedup) <= child.duration } by {
-        never_slower(child, speedup)
+      prove every child in calls { call_time(child, cuts) <= child.duration } by {
+        never_slower(child, cuts)
       }
     }
   }
 }
 
-// A deeper cut never saves less.
-pub proof fn deeper_is_no_worse(call: Call, light: Speedup, deep: Speedup) {
-  require light.service == deep.service and light.cut <= deep.cut
+// Adding or deepening cuts never slows a request.
+pub proof fn deeper_is_no_worse(call: Call, light: Cuts, deep: Cuts) {
+  require every service: Service { light.to(service) <= deep.to(service) }
   claim call_time(call, deep) <= call_time(call, light)
 
   owner = call.operation.service
@@ -74,9 +74,9 @@ pub proof fn deeper_is_no_worse(call: Call, light: Speedup, deep: Speedup) {
   }
 }
 
-// A replay leaves every other service's work as it was.
-pub proof fn spares_other_services(replayed: Call, call: Call, speedup: Speedup, other: Service) {
-  require is_replay(replayed, call, speedup) and other != speedup.service
+// A replay leaves the work of every service with no cut as it was.
+pub proof fn spares_other_services(replayed: Call, call: Call, cuts: Cuts, other: Service) {
+  require is_replay(replayed, call, cuts) and cuts.to(other) == 0
   claim work_in(replayed, other) == work_in(call, other)
 
   owner = call.operation.service
@@ -84,43 +84,51 @@ pub proof fn spares_other_services(replayed: Call, call: Call, speedup: Speedup,
     work_in_step(replayed.steps[at], owner, other) == work_in_step(step, owner, other)
   } by {
     if step is :send(sent) and replayed.steps[at] is :send(resent) {
-      spares_other_services(resent, sent, speedup, other)
+      spares_other_services(resent, sent, cuts, other)
     }
 
     if step is :wait(calls) and replayed.steps[at] is :wait(replays) {
       prove every i in 0..calls.size { work_in(replays[i], other) == work_in(calls[i], other) } by {
-        spares_other_services(replays[i], calls[i], speedup, other)
+        spares_other_services(replays[i], calls[i], cuts, other)
       }
     }
   }
 }
 
 // A whole cut leaves none of the service's work, even in a call that nobody waits for.
-pub proof fn leaves_no_work(replayed: Call, call: Call, speedup: Speedup) {
-  require is_replay(replayed, call, speedup) and speedup.cut == 100
-  claim work_in(replayed, speedup.service) == 0
+pub proof fn leaves_no_work(replayed: Call, call: Call, cuts: Cuts, service: Service) {
+  require is_replay(replayed, call, cuts) and cuts.to(service) == 100
+  claim work_in(replayed, service) == 0
 
   prove every at, step in call.steps {
-    work_in_step(replayed.steps[at], call.operation.service, speedup.service) == 0
+    work_in_step(replayed.steps[at], call.operation.service, service) == 0
   } by {
     if step is :send(sent) and replayed.steps[at] is :send(resent) {
-      leaves_no_work(resent, sent, speedup)
+      leaves_no_work(resent, sent, cuts, service)
     }
 
     if step is :wait(calls) and replayed.steps[at] is :wait(replays) {
-      prove every i in 0..calls.size { work_in(replays[i], speedup.service) == 0 } by {
-        leaves_no_work(replays[i], calls[i], speedup)
+      prove every i in 0..calls.size { work_in(replays[i], service) == 0 } by {
+        leaves_no_work(replays[i], calls[i], cuts, service)
       }
     }
   }
 }
 
 // Time at the bank or a carrier is never the work of one of the shop's services, or a wait for one,
-// and no cut to one shortens it. Every total and every replay is made of such steps.
-pub proof fn outside_time_is_not_the_shops(operation: Operation, time: Ticks, speedup: Speedup) {
+// and no cut to one shortens it, whatever else is cut. Every total and every replay is made of such
+// steps.
+pub proof fn outside_time_is_not_the_shops(
+  operation: Operation,
+  time: Ticks,
+  speedup: Speedup,
+  others: Cuts,
+) {
   require operation is :approve_charge | :quote_rate
   require not speedup.service.is_outside
   claim work_in_step(:work(time), operation.service, speedup.service) == 0
   claim waited_for_in_step(:work(time), operation.service, speedup.service) == 0
-  claim step_time(:work(time), operation.service, speedup) == time
+  claim step_time(:work(time), operation.service, speedup.alone()) == time
+  claim step_time(:work(time), operation.service, others.including(speedup))
+    == step_time(:work(time), operation.service, others)
 }

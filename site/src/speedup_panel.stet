@@ -56,7 +56,7 @@ view Controls() {
 }
 
 view Shifts() {
-  live changes = shifts(dashboard.selected, dashboard.speedup)
+  live changes = shifts(dashboard.selected, dashboard.cuts, [dashboard.speedup.service])
 
   <div>
     <h3>"How the wait moves"</h3>

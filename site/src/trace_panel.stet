@@ -56,7 +56,7 @@ pub view TracePanel() {
 }
 
 view Waterfall(recorded: Call) {
-  live shown = replay(recorded, dashboard.speedup)
+  live shown = replay(recorded, dashboard.cuts)
   live spans = timeline(@shown)
   live calls = @spans.map(span => CallRow {
     id: span.id,

@@ -39,8 +39,8 @@ test "the faster Recommender slows nothing, and gains no more than an instant on
 }
 
 fn saved_by_instant_rates(trace: Call) -> Int {
-  no_carrier = replay(trace, Speedup { service: :carrier, cut: 100 })
-  trace.duration - replay(no_carrier, Speedup { service: :shipping, cut: 100 }).duration
+  no_carrier = replay(trace, Speedup { service: :carrier, cut: 100 }.alone())
+  trace.duration - replay(no_carrier, Speedup { service: :shipping, cut: 100 }.alone()).duration
 }
 
 test "a release changes only the work that its card names, and moves checkout that way" (
