@@ -1,4 +1,5 @@
-import ./samples { Sketch, Tweak, leaf, small_order, together }
+import ./plans { together }
+import ./samples { Sketch, Tweak, leaf, small_order }
 
 fn two_orders() -> List<Request> {
   [Request(1, :baseline, small_order()), Request(2, :baseline, small_order())]

@@ -1,8 +1,9 @@
 // A plain model to check the page against. It finds a chain as a tracing tool would, from nothing
 // but timestamps, and shares no code with chains.stet or replays.stet.
 import ./chains { critical_chain }
+import ./plans { together }
 import ./replays { Speedup, replay }
-import ./samples { Sketch, Tweak, together }
+import ./samples { Sketch, Tweak }
 import ./services { Operation, Service }
 import ./traces { Call }
 

@@ -1,5 +1,6 @@
 import ./chains { critical_chain }
-import ./samples { Sketch, leaf, operations, small_order, together }
+import ./plans { together }
+import ./samples { Sketch, leaf, operations, small_order }
 
 fn with_cut(service: Service, cut: Percent) -> Int {
   replayed_duration(small_order(), Speedup { service, cut }.alone())

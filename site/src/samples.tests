@@ -1,5 +1,6 @@
 // Traces for the other tests to use.
-import ./replays { Cuts, Percent, Speedup, no_cuts }
+import ./plans { Plan }
+import ./replays { Percent, Speedup }
 import ./services { Operation }
 import ./traces { Call, Step, Ticks }
 
@@ -48,8 +49,9 @@ pub data Tweak { kind: Kind, cut: Percent }
 
 pub fn Tweak.speedup(self) -> Speedup { Speedup { service: operations[@kind].service, cut: @cut } }
 
-pub fn together(speedups: [Speedup]) -> Cuts {
-  var cuts = no_cuts
-  for speedup in speedups { cuts = cuts.including(speedup) }
-  cuts
+// A cut of 0% is passed over, since the page has no way to keep one.
+pub fn plan_of(speedups: [Speedup]) -> Plan {
+  var plan = Plan()
+  for speedup in speedups.filter(tried => tried.cut > 0) { plan.keep(speedup) }
+  plan
 }
