@@ -1,9 +1,9 @@
 // What speedups would do to a whole selection of requests.
 import ./chains { waited_for }
 import ./profiles { waits, waits_add_up }
-import ./replays { Cuts, Percent, Speedup, call_time, replay, replayed_duration, saved_by }
+import ./replays { Cuts, Percent, Speedup, call_time, no_cuts, replay, replayed_duration }
 import ./requests { Request, are_numbered_in_order, profile_of }
-import ./savings { deeper_is_no_worse, never_slower, saves_at_most_its_share }
+import ./savings { adds_at_most_its_share, deeper_is_no_worse }
 import ./services { Service }
 import ./traces { Call, Ticks }
 
@@ -19,48 +19,74 @@ pub fn replayed_durations(requests: [Request], cuts: Cuts) -> List<Ticks> {
   requests.map(request => replayed_duration(request.trace, cuts))
 }
 
-// What each request saves at each step of one service's slider, by the request's number. Replaying
-// is too slow to repeat as a brush moves, so it's done once and then added up for each selection.
+// What one service's slider adds to some other cuts, by the request's number. Replaying is too slow
+// to repeat as a brush moves, so it's done once and then added up for each selection.
 pub type Gains {
-  by_request: Map<Int, List<Int>>,
+  by_request: Map<Int, Prospect>,
   requests: ProofOnly<List<Request>>,
+  others: ProofOnly<Cuts>,
   service: ProofOnly<Service>,
 }
+  claim @others.to(@service) == 0
   claim every request in @requests {
-    @by_request.get(request.number) is some(gains) and are_gains_of(gains, request.trace, @service)
+    @by_request.get(request.number) is some(prospect)
+      and prospect.is_of(request.trace, @others, @service)
   }
 
-pub fn Gains.new(requests: [Request], service: Service) -> Gains {
+// A request's wait for the service once the other cuts are made, and what each step then saves.
+data Prospect { waited: Int, gains: List<Int> }
+
+pub fn Gains.new(requests: [Request], others: Cuts, service: Service) -> Gains {
   // Two requests with one number would be given the same gains.
   require are_numbered_in_order(requests)
+  require others.to(service) == 0
   claim identical(result.requests, requests) and result.service == service
+  claim result.others == others
 
   Gains {
-    by_request: Map.of(requests, request => (request.number, gains_of(request.trace, service))),
+    by_request: Map.of(
+      requests,
+      request => (request.number, prospect_of(request.trace, others, service)),
+    ),
     requests: proof_only(requests),
+    others: proof_only(others),
     service: proof_only(service),
   }
 }
 
-// What replaying a trace saves at one step of the slider.
-spec fn saved_at(trace: Call, service: Service, step: Int) -> Int {
+// What one step of the slider saves a trace, on top of the other cuts.
+spec fn saved_at(trace: Call, others: Cuts, service: Service, step: Int) -> Int {
   require 0 <= step < curve_size
 
-  saved_by(trace, Speedup { service, cut: step * cut_step }.alone())
+  call_time(trace, others)
+    - call_time(trace, others.including(Speedup { service, cut: step * cut_step }))
 }
 
-spec fn are_gains_of(gains: [Int], trace: Call, service: Service) -> Bool {
-  gains.size == curve_size
-    and every step in 0..curve_size { gains[step] == saved_at(trace, service, step) }
+// A service's time on the chain that the other cuts leave.
+spec fn wait_left(trace: Call, others: Cuts, service: Service) -> Int {
+  waited_for(replay(trace, others), service)
 }
 
-fn gains_of(trace: Call, service: Service) -> List<Int> {
-  claim are_gains_of(result, trace, service)
+spec fn Prospect.is_of(self, trace: Call, others: Cuts, service: Service) -> Bool {
+  @waited == wait_left(trace, others, service)
+    and @gains.size == curve_size
+    and every step in 0..curve_size { @gains[step] == saved_at(trace, others, service, step) }
+}
 
-  List.filled_by(curve_size, i => {
-    trace.duration
-      - replayed_duration(trace, Speedup { service, cut: Percent(i * cut_step) }.alone())
+fn prospect_of(trace: Call, others: Cuts, service: Service) -> Prospect {
+  claim result.is_of(trace, others, service)
+
+  left = replay(trace, others)
+  gains = List.filled_by(curve_size, i => {
+    speedup = Speedup { service, cut: Percent(i * cut_step) }
+    left.duration - replayed_duration(trace, others.including(speedup))
   })
+
+  Prospect { waited: waits(left)[Int(service)], gains }
+}
+
+fn Gains.of(self, request: Request) -> read Prospect {
+  @by_request.get(request.number) else panic("a selection is of the replayed requests")
 }
 
 // Returns the total time that's saved at each step of the slider, from no cut to a whole one.
@@ -69,7 +95,7 @@ pub fn Gains.curve(self, selected: [Request]) -> List<Int> {
   claim (result.size - 1) * cut_step == 100
   claim if were_replayed {
     every step in 0..curve_size {
-      result[step] == selected.sum(request => saved_at(request.trace, @service, step))
+      result[step] == selected.sum(request => saved_at(request.trace, @others, @service, step))
     }
   }
 
@@ -77,59 +103,77 @@ pub fn Gains.curve(self, selected: [Request]) -> List<Int> {
   for at, request in selected {
     invariant if were_replayed {
       every step in 0..curve_size {
-        totals[step] == selected[..at].sum(done => saved_at(done.trace, @service, step))
+        totals[step] == selected[..at].sum(done => saved_at(done.trace, @others, @service, step))
       }
     }
 
-    gains = @by_request.get(request.number) else panic("a selection is of the replayed requests")
-    for i, gain in gains { totals[i] += gain }
+    for i, gain in @of(request).gains { totals[i] += gain }
   }
 
   totals
 }
 
-// For any selection, the curve agrees with the replayed histogram at each step of the slider, and
-// ends at the ranking's "Can save".
+// Returns the total wait for the service, which is where the curve's straight line ends.
+pub fn Gains.whole_wait(self, selected: [Request]) -> Int {
+  claim if every request in selected { @requests.has(request) } {
+    result == selected.sum(request => wait_left(request.trace, @others, @service))
+  }
+
+  selected.sum(request => @of(request).waited)
+}
+
+// For any selection, the curve agrees with the replayed histogram at each step of the slider. With
+// no other cuts, it starts from the recorded durations and ends at the ranking's "Can save".
 pub proof fn curve_is_of_the_replays(gains: Gains, selected: [Request], step: Int) {
   require every request in selected { gains.requests.has(request) }
   require 0 <= step < curve_size
 
-  spec speedup = Speedup { service: gains.service, cut: step * cut_step }
+  spec cuts = gains.others.including(Speedup { service: gains.service, cut: step * cut_step })
   claim if gains.curve(selected) returns curve
+      and replayed_durations(selected, gains.others) returns before
+      and replayed_durations(selected, cuts) returns after {
+    curve[step] == before.sum(time => Int(time)) - after.sum(time => Int(time))
+  }
+
+  claim if gains.others == no_cuts
+      and gains.curve(selected) returns curve
       and profile_of(selected) returns profile
-      and replayed_durations(selected, speedup.alone()) returns replayed {
-    curve[step] == profile.duration - replayed.sum(time => Int(time))
+      and replayed_durations(selected, cuts) returns after {
+    curve[step] == profile.duration - after.sum(time => Int(time))
       and curve[curve_size - 1] == profile.best_gain(gains.service)
   }
 
   prove every count in 0..=selected.size {
     first = selected[..count]
-    first.sum(request => saved_at(request.trace, gains.service, step))
-      == first.sum(request => request.trace.duration)
-        - first.sum(request => call_time(request.trace, speedup.alone()))
+    first.sum(request => saved_at(request.trace, gains.others, gains.service, step))
+      == first.sum(request => call_time(request.trace, gains.others))
+        - first.sum(request => call_time(request.trace, cuts))
   }
 }
 
 // The curve never falls, and stays between nothing and the straight line that's drawn beside it.
-pub proof fn curve_is_under_its_line(selected: [Request], service: Service, step: Int) {
-  require 0 <= step < curve_size
+pub proof fn curve_is_under_its_line(
+  selected: [Request],
+  others: Cuts,
+  service: Service,
+  step: Int,
+) {
+  require 0 <= step < curve_size and others.to(service) == 0
 
-  spec gain = selected.sum(request => saved_at(request.trace, service, step))
-  spec waited = selected.sum(request => waited_for(request.trace, service))
+  spec gain = selected.sum(request => saved_at(request.trace, others, service, step))
+  spec waited = selected.sum(request => wait_left(request.trace, others, service))
   claim 0 <= gain * 100 <= waited * (step * cut_step)
-  claim step == 0 or gain >= selected.sum(request => saved_at(request.trace, service, step - 1))
+  claim step == 0
+    or gain >= selected.sum(request => saved_at(request.trace, others, service, step - 1))
 
   if selected.last() is some(last) {
     speedup = Speedup { service, cut: step * cut_step }
-    curve_is_under_its_line(selected[..selected.size - 1], service, step)
-    never_slower(last.trace, speedup.alone())
-    saves_at_most_its_share(last.trace, speedup)
+    curve_is_under_its_line(selected[..selected.size - 1], others, service, step)
+    deeper_is_no_worse(last.trace, others, others.including(speedup))
+    adds_at_most_its_share(replay(last.trace, others), last.trace, others, speedup)
     if step > 0 {
-      deeper_is_no_worse(
-        last.trace,
-        Speedup { service, cut: (step - 1) * cut_step }.alone(),
-        speedup.alone(),
-      )
+      lighter = Speedup { service, cut: (step - 1) * cut_step }
+      deeper_is_no_worse(last.trace, others.including(lighter), others.including(speedup))
     }
   }
 }

@@ -2,12 +2,13 @@
 import ./dashboard
 import ./figures { ms, share }
 import ./forecasts { Gains, cut_step }
+import ./replays { no_cuts }
 
 // The curve follows just the service, so that moving the slider doesn't work it out again.
 live service = dashboard.speedup.service
-live all_gains = Gains(dashboard.invented, @service)
+live all_gains = Gains(dashboard.invented, no_cuts, @service)
 live gains = @all_gains.curve(dashboard.selected)
-live waited = dashboard.profile.waited_on(@service)
+live waited = @all_gains.whole_wait(dashboard.selected)
 
 // The chart is 250 units wide and 100 high.
 fn x_of(cut: Int) -> F64 { 2.5 * F64(cut) }
@@ -49,7 +50,7 @@ pub view GainChart() {
 }
 
 fn verdict() -> Text {
-  best = dashboard.profile.best_gain(@service)
+  best = @gains[@gains.size - 1]
   if @waited == 0 {
     return "None of these requests waits for {@service.label}, so no cut saves anything."
   }

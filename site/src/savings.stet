@@ -42,6 +42,15 @@ pub proof fn saves_at_most_its_share(call: Call, speedup: Speedup) {
   }
 }
 
+// The same goes on top of any other cuts, for the service's time on the chain that they leave.
+pub proof fn adds_at_most_its_share(left: Call, call: Call, others: Cuts, speedup: Speedup) {
+  require is_replay(left, call, others) and others.to(speedup.service) == 0
+  claim (call_time(call, others) - call_time(call, others.including(speedup))) * 100
+    <= waited_for(left, speedup.service) * speedup.cut
+
+  saves_at_most_its_share(left, speedup)
+}
+
 // No cuts ever make a request slower.
 pub proof fn never_slower(call: Call, cuts: Cuts) {
   claim call_time(call, cuts) <= call.duration
