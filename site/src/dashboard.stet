@@ -1,9 +1,11 @@
-// The state that the panels share: the invented traffic, which of it is selected, and the speedup.
+// The state that the panels share: the invented traffic, which of it is selected, the plan, and the
+// speedup that the slider is trying.
 import ./forecasts { replayed_durations }
 import ./histograms { average }
+import ./plans { Plan }
 import ./rankings { rank }
 import ./releases { Release }
-import ./replays { Percent, Speedup }
+import ./replays { Percent, Speedup, no_cuts }
 import ./requests { profile_of }
 import ./selections { Brush, everything, in_release, under_brush }
 import ./services { Service }
@@ -13,6 +15,7 @@ var seed = 1
 pub var release: Release? = none
 pub var brush = everything
 pub var speedup = Speedup { service: :database, cut: 0 }
+pub var plan = Plan()
 
 pub live invented = traffic.invent(@seed)
 pub live released = in_release(@invented, @release)
@@ -20,8 +23,11 @@ pub live selected = under_brush(@released, @brush)
 pub live durations = @selected.map(request => request.trace.duration)
 pub live profile = profile_of(@selected)
 pub live ranks = rank(@profile)
-pub live cuts = @speedup.alone()
-pub live is_replaying = @speedup.cut > 0 and not @selected.is_empty()
+
+// What's replayed is the plan, with the slider's cut in place of any that its service has there.
+pub live kept_cuts = @plan.cuts()
+pub live cuts = @kept_cuts.including(@speedup)
+pub live is_replaying = @cuts != no_cuts and not @selected.is_empty()
 pub live replayed = replayed_durations(@selected, @cuts)
 
 pub fn per_request(total: Int) -> Int { average(total, @selected.size) }
@@ -31,7 +37,13 @@ pub fn set_brush(next: Brush) { @brush = next }
 pub fn choose_release(next: Release?) { @release = next }
 pub fn set_cut(cut: Percent) { @speedup.cut = cut }
 
-// Picking a service should show something, so a slider that's at nothing moves halfway.
 pub fn try_service(service: Service) {
-  @speedup = Speedup { service, cut: if @speedup.cut == 0 { 50 } else { @speedup.cut } }
+  if @plan.position(service) is some(at) {
+    @speedup = @plan.rows[at]
+  } else {
+    // Picking a service should show something, so a slider that's at nothing moves halfway.
+    @speedup = Speedup { service, cut: if @speedup.cut == 0 { 50 } else { @speedup.cut } }
+  }
 }
+
+pub fn keep_speedup() { @plan.keep(@speedup) }

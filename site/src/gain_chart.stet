@@ -1,12 +1,15 @@
-// Plots the saving against the cut, beside the straight line that the service's wait suggests.
+// Plots what each cut of the chosen service adds to the plan's other cuts, beside the straight line
+// that the service's wait suggests.
 import ./dashboard
 import ./figures { ms, share }
 import ./forecasts { Gains, cut_step }
-import ./replays { no_cuts }
+import ./replays { Speedup, no_cuts }
 
-// The curve follows just the service, so that moving the slider doesn't work it out again.
+// The curve follows just the service and the other cuts, so that moving the slider doesn't work it
+// out again.
 live service = dashboard.speedup.service
-live all_gains = Gains(dashboard.invented, no_cuts, @service)
+live others = dashboard.kept_cuts.including(Speedup { service: @service, cut: 0 })
+live all_gains = Gains(dashboard.invented, @others, @service)
 live gains = @all_gains.curve(dashboard.selected)
 live waited = @all_gains.whole_wait(dashboard.selected)
 
@@ -45,14 +48,15 @@ pub view GainChart() {
       <text x="125" y="114" text-anchor="middle">"50%"</text>
       <text x="250" y="114" text-anchor="end">"instant"</text>
     </svg>
-    <figcaption>{verdict()}</figcaption>
+    <figcaption>if @others != no_cuts { "The plan's other cuts are made first. " } {verdict()}</figcaption>
   </figure>
 }
 
 fn verdict() -> Text {
   best = @gains[@gains.size - 1]
+  verb = if @others == no_cuts { "save" } else { "add" }
   if @waited == 0 {
-    return "None of these requests waits for {@service.label}, so no cut saves anything."
+    return "None of these requests waits for {@service.label}, so no cut {verb}s anything."
   }
 
   if best == @waited {
@@ -60,5 +64,5 @@ fn verdict() -> Text {
   }
 
   gain = ms(dashboard.per_request(best))
-  "An instant {@service.label} would save {gain}. Parallel calls take over the rest of its wait."
+  "An instant {@service.label} would {verb} {gain}. Parallel calls take over the rest of its wait."
 }

@@ -150,7 +150,7 @@ view Legend() {
   <ul class="legend">
     if dashboard.is_replaying {
       <li>"As recorded"</li>
-      <li class="after">"{dashboard.speedup.service.label} cut {dashboard.speedup.cut}%"</li>
+      <li class="after">{dashboard.cuts.words()}</li>
     }
   </ul>
 }

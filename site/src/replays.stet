@@ -29,6 +29,11 @@ pub fn Cuts.including(self, speedup: Speedup) -> Cuts {
 
 pub fn Speedup.alone(self) -> Cuts { no_cuts.including(self) }
 
+pub fn Cuts.words(self) -> Text {
+  services = Service.all.filter(service => @to(service) > 0)
+  if services is [only] { "{only.label} cut {@to(only)}%" } else { "{services.size} cuts" }
+}
+
 // How long a replay has to take. The saving is rounded down, so that it's never overstated.
 pub spec fn call_time(call: Call, cuts: Cuts) -> Int {
   call.steps.sum(step => step_time(step, call.operation.service, cuts))

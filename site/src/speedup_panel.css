@@ -1,5 +1,6 @@
 select, input { flex: none; width: 100% }
 h3 { margin: 0 0 .25rem; font-size: .875rem }
+.planned { font-size: .8125rem }
 .outside { margin: -.375rem 0 0; font-size: .8125rem }
 
 .saving { margin: 0; font-size: .8125rem; color: var(--muted-foreground) }

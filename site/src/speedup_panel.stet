@@ -12,7 +12,9 @@ pub view SpeedupPanel() {
   <aside class="panel" aria-label="Speedup">
     <hgroup>
       <h2>"What if it were faster?"</h2>
-      <p>"Shrink one service's own work, and the selected traces are replayed."</p>
+      <p>
+        "Shrink one service's own work, and the selected traces are replayed with that and the plan."
+      </p>
     </hgroup>
     <Controls/>
     if dashboard.selected.is_empty() {
@@ -29,6 +31,8 @@ pub view SpeedupPanel() {
 }
 
 view Controls() {
+  live planned_cut = dashboard.kept_cuts.to(dashboard.speedup.service)
+
   <select
     aria-label="Service to speed up"
     value={dashboard.speedup.service}
@@ -53,17 +57,30 @@ view Controls() {
       on.input={dashboard.set_cut(value)}
     />
   </label>
+  <div class="row">
+    <button
+      class="small primary"
+      disabled={dashboard.speedup.cut == 0}
+      on.click={dashboard.keep_speedup()}
+    >
+      if @planned_cut > 0 { "Update plan" } else { "Add to plan" }
+    </button>
+    <span class="planned muted" role="status">
+      if @planned_cut > 0 { "Planned at {@planned_cut}%" }
+    </span>
+  </div>
 }
 
 view Shifts() {
-  live changes = shifts(dashboard.selected, dashboard.cuts, [dashboard.speedup.service])
+  live leading = dashboard.plan.rows.map(row => row.service) + [dashboard.speedup.service]
+  live changes = shifts(dashboard.selected, dashboard.cuts, @leading)
 
   <div>
     <h3>"How the wait moves"</h3>
     <ul class="shifts">
       for shift in @changes {
         change = dashboard.per_request(shift.change)
-        if change != 0 or shift.service == dashboard.speedup.service {
+        if change != 0 or @leading.has(shift.service) {
           <li><ServiceName service={shift.service}/>" " <span>{signed_ms(change)}</span></li>
         }
       }

@@ -1,5 +1,6 @@
-import test_tabs { css, open_tab }
-import ./model { Timed, mean_text, time_of, timed }
+import test_tabs { BrowserTab, css, open_tab }
+import ./model { Timed, mean_text, time_of, timed, timed_with }
+import ./planning { add_to_plan, open_with_pair, try_cut }
 import ./replays { Percent, Speedup }
 import ./requests { Request }
 import ./traffic
@@ -204,4 +205,121 @@ test "the panel says when the chosen service is outside the shop, even with noth
   tab.type("Longest duration in ms", "0")
   tab.type("Service to speed up", "Bank")
   expect tab.texts(css("aside .outside")) == ["Bank is outside the shop."]
+}
+
+fn saving(tab: BrowserTab) -> Text { tab.texts(css(".saving strong"))[0] }
+fn legend(tab: BrowserTab) -> Text { tab.texts(css(".legend .after"))[0] }
+
+test "the plan and the slider's cut are replayed together, and the ranking stays as recorded" {
+  set_time_limit(120s)
+  tab = open_tab("/")
+  expect tab.is_disabled("Add to plan")
+  as_recorded = css(".releases, .finding, .ranking td, .call-rows .branch")
+  recorded = tab.texts(as_recorded)
+  add_to_plan(tab, "Bank", 50)
+  tab.click("Speed up Fraud")
+
+  expect tab.texts(css(".saving")) == ["89.5 ms saved per request (19.9%)"]
+  expect legend(tab) == "2 cuts"
+  expect tab.texts(css(".percentiles .after")) == ["→ 329.8 ms", "→ 359.6 ms", "→ 578.9 ms"]
+  expect tab.texts(css(".shifts li")) == [
+    "Bank −58.0 ms",
+    "Fraud −31.6 ms",
+    "Payments +0.1 ms",
+    "Database −0.1 ms",
+    "The whole request −89.5 ms",
+  ]
+  expect tab.is_visible("its whole wait, 109.4 ms")
+  expect tab.has_text(css("figcaption"), "An instant Fraud would add 51.9 ms.")
+  expect tab.texts(css("tr:has(.service.service-fraud) td"))[1] == "62.0 ms"
+  expect tab.texts(as_recorded) == recorded
+
+  tab.click("Add to plan")
+  expect tab.has_text(css(".trace h2"), "Request 649 from")
+  expect tab.texts(css(".chain strong")) == ["Chain as recorded", "414.9 ms", "2 cuts", "350.7 ms"]
+}
+
+test "the slider tries a cut in place of the planned one, which is forgotten unless it's kept" {
+  set_time_limit(120s)
+  tab = open_with_pair()
+  try_cut(tab, "Bank", 0)
+  expect (saving(tab), legend(tab)) == ("17.5 ms", "Fraud cut 50%")
+  expect tab.is_disabled("Update plan") and tab.is_visible("Planned at 50%")
+
+  tab.type("Cut its time by", "80")
+  expect saving(tab) == "115.7 ms"
+  tab.click("Speed up Fraud")
+  expect (tab.value("Cut its time by"), saving(tab)) == ("50", "89.5 ms")
+
+  tab.type("Service to speed up", "Bank")
+  expect tab.value("Cut its time by") == "50"
+  tab.type("Cut its time by", "80")
+  tab.click("Update plan")
+
+  // A service with no row takes the slider as it finds it.
+  tab.click("Speed up Email")
+  expect (tab.value("Cut its time by"), saving(tab), legend(tab)) == ("80", "115.7 ms", "3 cuts")
+  expect tab.is_enabled("Add to plan")
+}
+
+test "under a plan, the curve, the shifts and the bars are those of the selected traces" {
+  set_time_limit(240s)
+  tab = open_tab("/")
+  tab.click(css(".release:nth-child(5)"))
+  tab.type("Shortest duration in ms", "550")
+  add_to_plan(tab, "Email", 20)
+  add_to_plan(tab, "Database", 85)
+  add_to_plan(tab, "Carrier", 40)
+  try_cut(tab, "Recommender", 35)
+  requests = traffic.invent(1)[1200..1600].filter(request => request.trace.duration >= 5500)
+  others = [
+    Speedup { service: :email, cut: 20 },
+    Speedup { service: :database, cut: 85 },
+    Speedup { service: :carrier, cut: 40 },
+  ]
+  steps = List.filled_by(21, step => {
+    speedup = Speedup { service: :recommender, cut: Percent(5 * step) }
+    requests.map(request => timed_with(request.trace, others + [speedup]))
+  })
+
+  waited = wait_for(steps[0], :recommender)
+  points = List.filled_by(21, step => {
+    gain = steps[0].sum(root => root.end) - steps[step].sum(root => root.end)
+    "{(12.5 * F64(step)).to_fixed(1)},{(100.0 - 100.0 * F64(gain) / F64(waited)).to_fixed(1)}"
+  })
+
+  expect tab.attribute(css(".curve"), "points") == points.join(" ")
+  expect tab.is_visible("its whole wait, {mean_text(waited, requests.size)}")
+
+  (before, after) = (requests.map(request => timed(request.trace)), steps[7])
+  leading: List<Service> = [:email, :database, :carrier, :recommender]
+  rest = Service.all
+    .filter(other => not leading.has(other))
+    .filter(other => 2 * (wait_for(after, other) - wait_for(before, other)).abs() >= requests.size)
+    .sorted_by(other => wait_for(before, other) - wait_for(after, other))
+  expect tab.texts(css(".shifts li:not(.total)")) == (leading + rest).map(other => {
+    "{other.label} {signed_mean(wait_for(after, other) - wait_for(before, other), requests.size)}"
+  })
+
+  for bar in 30..80 by 3 {
+    expect tab.attribute(css(".replayed[x='{bar}']"), "height")
+      == "{after.count(root => root.end / 100 == bar)}"
+  }
+}
+
+test "the caption goes by the wait that the other cuts leave" {
+  set_time_limit(120s)
+  tab = open_tab("/")
+  add_to_plan(tab, "Fraud", 100)
+  expect tab.has_text(css("figcaption"), "An instant Fraud would save")
+
+  add_to_plan(tab, "Database", 100)
+  tab.type("Service to speed up", "Bank")
+  expect tab.texts(css("figcaption")) == [
+    "The plan's other cuts are made first. No parallel call takes over from Bank, so all of its"
+      + " wait can be saved.",
+  ]
+
+  tab.type("Service to speed up", "Email")
+  expect tab.has_text(css("figcaption"), "waits for Email, so no cut adds anything.")
 }

@@ -72,7 +72,7 @@ view Waterfall(recorded: Call) {
     if dashboard.is_replaying {
       <Chain
         id="replayed-chain"
-        label="{dashboard.speedup.service.label} cut {dashboard.speedup.cut}%"
+        label={dashboard.cuts.words()}
         trace={@shown}
         scale={@scale}
       />
