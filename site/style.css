@@ -25,7 +25,7 @@ main {
 @media (width >= 64rem) {
   .board { grid-template-columns: minmax(0, 1fr) 20rem }
   .board > aside {
-    grid-area: 1 / 2 / span 3;
+    grid-area: 1 / 2 / span 4;
     align-self: start;
     position: sticky;
     top: .75rem;

@@ -2,6 +2,7 @@ import site
 import widgets/tooltips
 import ./histogram_panel { HistogramPanel, cancel_drag }
 import ./masthead { Masthead }
+import ./plan_panel { PlanPanel }
 import ./ranking_panel { RankingPanel }
 import ./release_picker { ReleasePicker }
 import ./speedup_panel { SpeedupPanel }
@@ -17,6 +18,7 @@ view Page() {
     <div class="board">
       <HistogramPanel/>
       <SpeedupPanel/>
+      <PlanPanel/>
       <div class="pair"><RankingPanel/><TreePanel/></div>
       <TracePanel/>
     </div>

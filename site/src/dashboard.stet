@@ -47,3 +47,14 @@ pub fn try_service(service: Service) {
 }
 
 pub fn keep_speedup() { @plan.keep(@speedup) }
+pub fn swap_with_next(at: Size) { @plan.swap_with_next(at) }
+
+pub fn remove_from_plan(service: Service) {
+  @plan.remove(service)
+  if service == @speedup.service { @speedup.cut = 0 }
+}
+
+pub fn clear_plan() {
+  if @plan.has(@speedup.service) { @speedup.cut = 0 }
+  @plan = Plan()
+}
