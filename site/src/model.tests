@@ -3,6 +3,7 @@
 import ./chains { critical_chain }
 import ./plans { together }
 import ./replays { Speedup, replay }
+import ./requests { Request }
 import ./samples { Sketch, Tweak }
 import ./services { Operation, Service }
 import ./traces { Call }
@@ -46,6 +47,13 @@ pub fn timed_with(
 
   Timed { operation: call.operation, path, start, end: now, children, sent }
 }
+
+pub fn times_with(requests: [Request], speedups: [Speedup]) -> List<Int> {
+  requests.map(request => timed_with(request.trace, speedups).end)
+}
+
+// The slowest time that's left once the slowest twentieth are set aside.
+pub fn p95_of(times: [Int]) -> Int { times.sorted().reversed()[times.size / 20] }
 
 // Returns this call and all of those below it.
 pub fn Timed.calls(self) -> List<Timed> {

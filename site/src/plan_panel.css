@@ -1,4 +1,6 @@
 hgroup { flex: 1 1 10rem }
+.plan-total { max-width: none; margin: 0 }
+.plan-total strong { color: var(--success) }
 .hint { margin: 0; font-size: .8125rem }
 
 .plan { border: 0; background: none }
@@ -6,3 +8,23 @@ hgroup { flex: 1 1 10rem }
 .plan :global(tr:has([aria-pressed=true])) { --row-background: var(--selected) }
 .choose { width: 100%; padding: 0; text-align: start }
 .buttons { display: flex; justify-content: end }
+
+.panel { container-type: inline-size }
+
+/* Six columns don't fit a phone, so each row takes two lines, with its figures on the second. */
+@container (width < 34rem) {
+  .plan :global(:is(table, thead, tbody)) { display: block }
+  .plan :global(tr) {
+    display: grid;
+    grid-template-columns: repeat(12, minmax(0, 1fr));
+    align-items: center;
+    padding: .25rem;
+    border-bottom: 1px solid var(--border);
+    background: var(--row-background);
+  }
+  .plan :global(:is(td, th)) { grid-area: 2 / span 4; width: auto; height: auto; padding: 0; border: 0; box-shadow: none }
+  .plan :global(th) { font-size: .75rem }
+  .plan :global(:is(td, th):nth-child(1)) { grid-area: 1 / span 6 }
+  .plan :global(:is(td, th):nth-child(2)) { grid-area: 1 / span 2 }
+  .plan :global(:is(td, th):nth-child(6)) { grid-area: 1 / span 4 }
+}

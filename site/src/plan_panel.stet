@@ -1,26 +1,44 @@
-// The plan's rows, and the ways to rearrange them.
+// The plan's rows, what each saves the selected requests, and the ways to rearrange them.
 import fields
 import icons { Icon }
 import page { Window }
 import extra/data_table
 import ./dashboard
+import ./figures { ms }
+import ./payoffs { PlanReplays }
 import ./replays { Percent }
 import ./service_name { ServiceName }
 import ./services { Service }
 
-data Line { at: Size, service: Service, cut: Percent }
+// `alone` and `adds` are averages for one request.
+data Line { at: Size, service: Service, cut: Percent, alone: Int?, adds: Int?, p95: Int? }
 
 Line is fields.Fields
 
+// The replays follow just the traffic and the plan, so that neither brush nor slider repeats them.
+live replays = PlanReplays(dashboard.invented, dashboard.plan)
+live payoffs = @replays.payoffs(dashboard.selected)
+
 live lines = List.filled_by(dashboard.plan.rows.size, at => {
   row = dashboard.plan.rows[at]
-  Line { at, service: row.service, cut: row.cut }
+  payoff = @payoffs.map(found => found.rows[at])
+  Line {
+    at,
+    service: row.service,
+    cut: row.cut,
+    alone: payoff.map(found => dashboard.per_request(found.alone)),
+    adds: payoff.map(found => dashboard.per_request(found.adds)),
+    p95: payoff?.p95,
+  }
 })
 
 pub view PlanPanel() {
   live columns = [
     data_table.column("service", "Service", sortable: false),
     data_table.column("cut", "Cut", sortable: false),
+    data_table.column("alone", "Alone", sortable: false),
+    data_table.column("adds", "Adds", sortable: false),
+    data_table.column("p95", "95th percentile", sortable: false),
     data_table.actions_column("Move or remove", width: 112),
   ]
   live table = data_table.table(@lines, line => line.service.name, @columns)
@@ -29,7 +47,10 @@ pub view PlanPanel() {
     <header>
       <hgroup>
         <h2>"The plan"</h2>
-        <p>"Several speedups together, whose savings don't just add up."</p>
+        <p>
+          "“Alone” is what a cut saves per request by itself. “Adds” and the 95th percentile are with "
+          "the rows above it."
+        </p>
       </hgroup>
       <button class="small" disabled={@lines.is_empty()} on.click={clear()}>"Clear plan"</button>
     </header>
@@ -37,6 +58,15 @@ pub view PlanPanel() {
       <p class="hint muted">"The plan is empty. Cut a service's time, and press “Add to plan”."</p>
     } else {
       <data_table.Table table={@table} label="Planned cuts" class="plan" cards={false} cell={Cell}/>
+      if @payoffs is some(payoffs) {
+        <p class="plan-total">
+          "The whole plan saves "
+          <strong>{ms(dashboard.per_request(payoffs.total))}</strong>
+          " per request."
+        </p>
+      } else {
+        <p class="hint muted">"No requests are selected, so there are no figures."</p>
+      }
     }
   </section>
 }
@@ -61,9 +91,14 @@ view Cell(line: Line, field: Text) {
   match field {
     "service" => <ServiceButton service={line.service}/>
     "cut" => "{line.cut}%"
+    "alone" => "{figure(line.alone)}"
+    "adds" => <strong>{figure(line.adds)}</strong>
+    "p95" => "{figure(line.p95)}"
     else => <RowButtons line={line}/>
   }
 }
+
+fn figure(time: Int?) -> Text { time.map(known => ms(known)) else "–" }
 
 view ServiceButton(service: Service) {
   <button

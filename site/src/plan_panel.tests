@@ -1,5 +1,6 @@
 import test_tabs { BrowserTab, css, open_tab }
 import ./planning { add_to_plan, open_with_pair, try_cut }
+import ./services { Service }
 
 with test_tabs
 
@@ -75,4 +76,104 @@ test "a reload empties the plan" {
   tab = open_with_pair()
   tab.reload()
   expect planned(tab) == [] and tab.is_disabled("Add to plan")
+}
+
+// Returns each row as the ticket writes it, in ms.
+fn figures(tab: BrowserTab) -> List<Text> {
+  cells = tab.texts(css(".plan td:not(:last-child)")).map(text => text.replace(" ms", ""))
+  cells.chunks(5).map(row => "{row[0]} ({row[2..].join(", ")})")
+}
+
+fn total(tab: BrowserTab) -> List<Text> { tab.texts(css(".plan-total strong")) }
+
+test "moving a row changes what each adds, and not the total" {
+  set_time_limit(120s)
+  tab = open_with_pair()
+  expect tab.texts(css(".plan th"))[..5] == ["Service", "Cut", "Alone", "Adds", "95th percentile"]
+  expect figures(tab) == ["Bank (45.8, 45.8, 645.3)", "Fraud (17.5, 43.7, 578.9)"]
+  expect total(tab) == ["89.5 ms"]
+  tab.click("Move Fraud up")
+  expect figures(tab) == ["Fraud (17.5, 17.5, 689.7)", "Bank (45.8, 72.1, 578.9)"]
+  expect total(tab) == ["89.5 ms"]
+}
+
+test "the figures are of the kept cuts, whatever the slider is trying" {
+  set_time_limit(120s)
+  tab = open_tab("/")
+  add_to_plan(tab, "Bank", 50)
+  tab.click("Speed up Fraud")
+  expect (total(tab), saving(tab)) == (["45.8 ms"], "89.5 ms")
+  tab.click("Add to plan")
+  try_cut(tab, "Bank", 80)
+  expect (total(tab), saving(tab)) == (["89.5 ms"], "115.7 ms")
+  expect figures(tab) == ["Bank (45.8, 45.8, 645.3)", "Fraud (17.5, 43.7, 578.9)"]
+  tab.click("Update plan")
+  expect figures(tab) == ["Bank (53.5, 53.5, 638.6)", "Fraud (17.5, 62.2, 559.4)"]
+}
+
+test "the plan outlasts a release and new traffic, and its figures follow them" {
+  set_time_limit(120s)
+  tab = open_with_pair()
+  tab.click(css(".release", showing: "v4.4"))
+  expect figures(tab) == ["Bank (16.0, 16.0, 694.2)", "Fraud (43.1, 87.5, 594.2)"]
+  expect total(tab) == ["103.5 ms"]
+  tab.click("Invent new traffic")
+  expect figures(tab) == ["Bank (12.0, 12.0, 678.5)", "Fraud (41.3, 87.2, 589.7)"]
+  expect total(tab) == ["99.2 ms"]
+  expect tab.has_text(css("figcaption"), "An instant Fraud would add 106.6 ms.")
+}
+
+test "the plan outlasts a brush, and with nothing selected has no figures but can be edited" {
+  set_time_limit(120s)
+  tab = open_with_pair()
+  tab.click("Slow tail")
+  expect tab.texts(css("#selection"))[0].starts_with("113 of") and total(tab) == ["186.3 ms"]
+  tab.type("Shortest duration in ms", "0")
+  tab.type("Longest duration in ms", "100")
+  expect planned(tab) == ["Bank", "50%", "Fraud", "50%"]
+  expect (figures(tab), total(tab)) == (["Bank (–, –, –)", "Fraud (–, –, –)"], [])
+
+  add_to_plan(tab, "Cart", 10)
+  tab.click("Move Bank down")
+  tab.click("Remove Cart")
+  tab.click("Clear brush")
+  expect figures(tab) == ["Fraud (17.5, 17.5, 689.7)", "Bank (45.8, 72.1, 578.9)"]
+}
+
+// Whether each cell is inside the panel, with all of its words, and lies on no other.
+fn fits(tab: BrowserTab) -> Bool {
+  panel = tab.bounding_box(css("#plan"))
+  parts = tab.bounding_boxes(css(".plan button, .plan td:not(:has(button))"))
+  parts.size == 14 * 8
+    and parts.all(part => panel.x <= part.x and part.x + part.width <= panel.x + panel.width)
+    and parts.all(part => panel.y <= part.y and part.y + part.height <= panel.y + panel.height)
+    and parts.all(part => parts.count(other => other.overlaps(part)) == 1)
+    and not tab.overflows_horizontally(
+      css("html, aside, .plan, .plan :is(td, button, th:not(:last-child))")
+    )
+}
+
+test "a plan of all fourteen services leaves nothing, and shows whole at any width" {
+  set_time_limit(480s)
+  tab = open_tab("/")
+  for service in Service.all { add_to_plan(tab, service.label, 100) }
+  expect figures(tab)[12..] == ["Bank (53.9, 160.1, 166.9)", "Carrier (28.5, 109.7, 0.0)"]
+  expect tab.texts(css(".saving")) == ["449.1 ms saved per request (100.0%)"]
+  expect tab.texts(css(".chain + .chain strong")) == ["14 cuts", "0.0 ms"]
+
+  widths = [320, 340, 390, 480, 590, 600, 610, 700, 860, 900, 1023, 1024, 1100, 1230, 1440]
+  misfits = widths.filter(width => {
+    tab.resize(width, 700)
+    not fits(tab)
+  })
+
+  expect misfits == []
+
+  for width in [320, 900, 1440] {
+    tab.resize(width, 700)
+    for service in Service.all {
+      tab.click("Choose {service.label}")
+      expect tab.value("Service to speed up") == service.name
+    }
+  }
 }

@@ -1,6 +1,7 @@
 // Traces for the other tests to use.
 import ./plans { Plan }
 import ./replays { Percent, Speedup }
+import ./requests { Request }
 import ./services { Operation }
 import ./traces { Call, Step, Ticks }
 
@@ -21,6 +22,10 @@ pub fn small_order() -> Call {
     :send(leaf(:send_receipt, 500)),
     :work(20),
   ])
+}
+
+pub fn numbered(traces: [Call]) -> List<Request> {
+  List.filled_by(traces.size, at => Request(at + 1, :baseline, traces[at]))
 }
 
 // Generated traces have few operations and short times, so that ties and repeats are common.

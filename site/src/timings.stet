@@ -1,0 +1,40 @@
+// How long every request takes under some cuts. A plan's figures need dozens of replays, which is
+// too slow to repeat as a brush moves, so each is done once and then read for each selection.
+import ./forecasts { replayed_durations }
+import ./replays { Cuts, call_time }
+import ./requests { Request, are_numbered_in_order }
+import ./traces { Ticks }
+
+pub type Timings { in_order: List<Ticks>, requests: ProofOnly<List<Request>>, cuts: ProofOnly<Cuts> }
+  claim every request in @requests {
+    @in_order.get(request.number - 1) is some(time) and time == call_time(request.trace, @cuts)
+  }
+
+pub spec fn Timings.are_of(self, requests: [Request], cuts: Cuts) -> Bool {
+  identical(@requests, requests) and identical(@cuts, cuts)
+}
+
+pub fn Timings.new(requests: [Request], cuts: Cuts) -> Timings {
+  require are_numbered_in_order(requests)
+  claim result.are_of(requests, cuts)
+
+  Timings {
+    in_order: replayed_durations(requests, cuts),
+    requests: proof_only(requests),
+    cuts: proof_only(cuts),
+  }
+}
+
+pub fn Timings.durations(self, selected: [Request]) -> List<Ticks> {
+  claim result.size == selected.size
+  claim if every request in selected { @requests.has(request) } {
+    result == replayed_durations(selected, @cuts)
+      and result.sum(time => Int(time)) == total_time(selected, @cuts)
+  }
+
+  selected.map(request => @in_order[request.number - 1])
+}
+
+pub spec fn total_time(requests: [Request], cuts: Cuts) -> Int {
+  requests.sum(request => call_time(request.trace, cuts))
+}
