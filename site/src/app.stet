@@ -2,6 +2,7 @@ import site
 import widgets/tooltips
 import ./histogram_panel { HistogramPanel, cancel_drag }
 import ./masthead { Masthead }
+import ./next_panel { NextPanel }
 import ./plan_panel { PlanPanel }
 import ./ranking_panel { RankingPanel }
 import ./release_picker { ReleasePicker }
@@ -18,7 +19,7 @@ view Page() {
     <div class="board">
       <HistogramPanel/>
       <SpeedupPanel/>
-      <PlanPanel/>
+      <div class="pair"><NextPanel/><PlanPanel/></div>
       <div class="pair"><RankingPanel/><TreePanel/></div>
       <TracePanel/>
     </div>

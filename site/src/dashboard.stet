@@ -36,6 +36,7 @@ pub fn invent_again() { @seed += 1 }
 pub fn set_brush(next: Brush) { @brush = next }
 pub fn choose_release(next: Release?) { @release = next }
 pub fn set_cut(cut: Percent) { @speedup.cut = cut }
+pub fn try_speedup(next: Speedup) { @speedup = next }
 
 pub fn try_service(service: Service) {
   if @plan.position(service) is some(at) {

@@ -43,6 +43,13 @@ pub fn summarize(durations: [Ticks]) -> Summary? {
   }
 }
 
+pub fn p95_of(durations: [Ticks]) -> Ticks {
+  require not durations.is_empty()
+  claim is_percentile(result, durations, 95)
+
+  percentile(durations.sorted(), 95)
+}
+
 // This goes by the nearest rank, so the answer is the duration of a real request.
 fn percentile(sorted: [Ticks], percent: Int) -> Ticks {
   sorted[(sorted.size * percent).ceil_div(100) - 1]

@@ -53,7 +53,7 @@ pub fn times_with(requests: [Request], speedups: [Speedup]) -> List<Int> {
 }
 
 // The slowest time that's left once the slowest twentieth are set aside.
-pub fn p95_of(times: [Int]) -> Int { times.sorted().reversed()[times.size / 20] }
+pub fn tail_of(times: [Int]) -> Int { times.sorted().reversed()[times.size / 20] }
 
 // Returns this call and all of those below it.
 pub fn Timed.calls(self) -> List<Timed> {

@@ -1,6 +1,6 @@
 // What each row of a plan saves a selection of requests, by itself and on top of the rows above it.
 import ./forecasts { replayed_durations }
-import ./histograms { is_percentile, summarize }
+import ./histograms { is_percentile, p95_of }
 import ./plans { Plan, together }
 import ./replays { Speedup }
 import ./requests { Request, are_numbered_in_order }
@@ -70,9 +70,8 @@ pub fn PlanReplays.payoffs(self, selected: [Request]) -> Payoffs? {
   for stage in @stages {
     durations = stage.so_far.durations(selected)
     after = durations.sum(time => Int(time))
-    summary = summarize(durations) else panic("some requests are selected")
     alone = recorded - stage.alone.durations(selected).sum(time => Int(time))
-    rows.push(Payoff { alone, adds: before - after, p95: summary.p95 })
+    rows.push(Payoff { alone, adds: before - after, p95: p95_of(durations) })
     before = after
   }
 

@@ -1,4 +1,4 @@
-import ./model { p95_of, times_with }
+import ./model { tail_of, times_with }
 import ./samples { Sketch, Tweak, numbered, plan_of, small_order }
 
 const pricing = Speedup { service: :pricing, cut: 100 }
@@ -42,7 +42,7 @@ test "a plan's figures are the model's, for any selection" (
     Payoff {
       alone: recorded - times_with(selected, [plan.rows[at]]).sum(),
       adds: times_with(selected, plan.rows[..at]).sum() - so_far.sum(),
-      p95: p95_of(so_far),
+      p95: tail_of(so_far),
     }
   })
 

@@ -160,8 +160,12 @@ test "a plan of all fourteen services leaves nothing, and shows whole at any wid
   expect figures(tab)[12..] == ["Bank (53.9, 160.1, 166.9)", "Carrier (28.5, 109.7, 0.0)"]
   expect tab.texts(css(".saving")) == ["449.1 ms saved per request (100.0%)"]
   expect tab.texts(css(".chain + .chain strong")) == ["14 cuts", "0.0 ms"]
+  expect tab.texts(css("#next :is(li, .hint)")) == ["Nothing is left to try."]
 
-  widths = [320, 340, 390, 480, 590, 600, 610, 700, 860, 900, 1023, 1024, 1100, 1230, 1440]
+  widths = [
+    320, 340, 390, 480, 590, 600, 610, 700, 860, 880, 900, 1023, 1024, 1100, 1210, 1230, 1380, 1400,
+    1440,
+  ]
   misfits = widths.filter(width => {
     tab.resize(width, 700)
     not fits(tab)

@@ -1,0 +1,52 @@
+import test_tabs { BrowserTab, css, open_tab }
+import ./planning { add_to_plan, open_with_pair, try_cut }
+
+with test_tabs
+
+fn suggested(tab: BrowserTab) -> List<Text> { tab.texts(css(".suggestions li")) }
+
+test "a fresh page suggests by the average, and the switch goes to the 95th percentile and back" {
+  set_time_limit(120s)
+  tab = open_tab("/")
+  by_average: List<Text> = ["Database 40.8 ms", "Fraud 17.5 ms", "Checkout 9.5 ms"]
+  expect tab.has_text(css("#plan"), "The plan is empty.") and tab.is_disabled("Add to plan")
+  expect suggested(tab) == by_average and tab.texts(css("#next [aria-pressed=true]")) == ["Average"]
+  tab.press_in("95th percentile", "enter")
+  expect suggested(tab) == ["Database 60.4 ms", "Promotions 41.9 ms", "Fraud 30.1 ms"]
+  tab.press_in("Average", "space")
+  expect suggested(tab) == by_average
+}
+
+test "the gains are on top of the kept cuts, and choosing one tries it at 50%" {
+  set_time_limit(120s)
+  tab = open_tab("/")
+  add_to_plan(tab, "Bank", 50)
+  try_cut(tab, "Database", 90)
+  expect suggested(tab) == ["Fraud 43.7 ms", "Database 43.2 ms", "Checkout 9.5 ms"]
+  tab.press_in("Fraud 43.7 ms", "enter")
+  expect (tab.value("Service to speed up"), tab.value("Cut its time by")) == ("fraud", "50")
+  expect tab.texts(css(".saving strong, .plan-total strong")) == ["89.5 ms", "45.8 ms"]
+  expect tab.is_focused("Fraud 43.7 ms")
+}
+
+test "the suggestions follow the selection, and there are none without one" {
+  set_time_limit(120s)
+  tab = open_with_pair()
+  tab.click("95th percentile")
+  expect suggested(tab) == ["Database 74.8 ms", "Promotions 44.8 ms", "Pricing 17.6 ms"]
+  tab.click("Slow tail")
+  expect suggested(tab) == ["Promotions 166.3 ms", "Pricing 31.7 ms", "Database 26.9 ms"]
+  tab.type("Shortest duration in ms", "0")
+  tab.type("Longest duration in ms", "100")
+  expect tab.texts(css("#next :is(li, .hint)")) == ["Select some requests to see what to try."]
+  tab.click("Clear brush")
+  expect suggested(tab)[0] == "Database 74.8 ms"
+}
+
+test "the suggestions show whole on the narrowest phone" {
+  set_time_limit(120s)
+  tab = open_tab("/")
+  tab.resize(320, 700)
+  expect suggested(tab).size == 3
+  expect not tab.overflows_horizontally(css("html, #next, #next button"))
+}
