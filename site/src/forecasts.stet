@@ -1,9 +1,11 @@
 // What speedups would do to a whole selection of requests.
 import ./chains { waited_for }
 import ./profiles { waits, waits_add_up }
-import ./replays { Cuts, Percent, Speedup, call_time, no_cuts, replay, replayed_duration }
+import ./replays { Cuts, Percent, Speedup, call_time, no_cuts, replay, replayed_duration, saved_by }
 import ./requests { Request, are_numbered_in_order, profile_of }
-import ./savings { adds_at_most_its_share, deeper_is_no_worse }
+import ./savings {
+  adds_at_most_its_share, deeper_is_no_worse, leaves_its_wait, nothing_saves_nothing, wait_left,
+}
 import ./services { Service }
 import ./traces { Call, Ticks }
 
@@ -43,11 +45,17 @@ pub fn Gains.new(requests: [Request], others: Cuts, service: Service) -> Gains {
   claim identical(result.requests, requests) and result.service == service
   claim result.others == others
 
+  var by_request = Map<Int, Prospect>()
+  for at, request in requests {
+    invariant every done in requests[..at] {
+      by_request.get(done.number) is some(prospect) and prospect.is_of(done.trace, others, service)
+    }
+
+    by_request[request.number] = prospect_of(request.trace, others, service)
+  }
+
   Gains {
-    by_request: Map.of(
-      requests,
-      request => (request.number, prospect_of(request.trace, others, service)),
-    ),
+    by_request,
     requests: proof_only(requests),
     others: proof_only(others),
     service: proof_only(service),
@@ -62,11 +70,6 @@ spec fn saved_at(trace: Call, others: Cuts, service: Service, step: Int) -> Int 
     - call_time(trace, others.including(Speedup { service, cut: step * cut_step }))
 }
 
-// A service's time on the chain that the other cuts leave.
-spec fn wait_left(trace: Call, others: Cuts, service: Service) -> Int {
-  waited_for(replay(trace, others), service)
-}
-
 spec fn Prospect.is_of(self, trace: Call, others: Cuts, service: Service) -> Bool {
   @waited == wait_left(trace, others, service)
     and @gains.size == curve_size
@@ -77,6 +80,7 @@ fn prospect_of(trace: Call, others: Cuts, service: Service) -> Prospect {
   claim result.is_of(trace, others, service)
 
   left = replay(trace, others)
+  proof leaves_its_wait(left, trace, others, service)
   gains = List.filled_by(curve_size, i => {
     speedup = Speedup { service, cut: Percent(i * cut_step) }
     left.duration - replayed_duration(trace, others.including(speedup))
@@ -122,8 +126,7 @@ pub fn Gains.whole_wait(self, selected: [Request]) -> Int {
   selected.sum(request => @of(request).waited)
 }
 
-// For any selection, the curve agrees with the replayed histogram at each step of the slider. With
-// no other cuts, it starts from the recorded durations and ends at the ranking's "Can save".
+// For any selection, the curve agrees with the replayed histogram at each step of the slider.
 pub proof fn curve_is_of_the_replays(gains: Gains, selected: [Request], step: Int) {
   require every request in selected { gains.requests.has(request) }
   require 0 <= step < curve_size
@@ -135,19 +138,44 @@ pub proof fn curve_is_of_the_replays(gains: Gains, selected: [Request], step: In
     curve[step] == before.sum(time => Int(time)) - after.sum(time => Int(time))
   }
 
-  claim if gains.others == no_cuts
-      and gains.curve(selected) returns curve
-      and profile_of(selected) returns profile
-      and replayed_durations(selected, cuts) returns after {
-    curve[step] == profile.duration - after.sum(time => Int(time))
-      and curve[curve_size - 1] == profile.best_gain(gains.service)
-  }
-
   prove every count in 0..=selected.size {
     first = selected[..count]
     first.sum(request => saved_at(request.trace, gains.others, gains.service, step))
       == first.sum(request => call_time(request.trace, gains.others))
         - first.sum(request => call_time(request.trace, cuts))
+  }
+}
+
+// With no other cuts, it goes by the recorded durations and ends at the ranking's "Can save".
+pub proof fn lone_curve_is_of_the_recording(gains: Gains, selected: [Request], step: Int) {
+  require every request in selected { gains.requests.has(request) }
+  require 0 <= step < curve_size and identical(gains.others, no_cuts)
+
+  spec speedup = Speedup { service: gains.service, cut: step * cut_step }
+  claim if gains.curve(selected) returns curve
+      and profile_of(selected) returns profile
+      and replayed_durations(selected, speedup.alone()) returns replayed {
+    curve[step] == profile.duration - replayed.sum(time => Int(time))
+      and curve[curve_size - 1] == profile.best_gain(gains.service)
+  }
+
+  saves_alone(selected, gains.service, step)
+  saves_alone(selected, gains.service, curve_size - 1)
+}
+
+proof fn saves_alone(selected: [Request], service: Service, step: Int) {
+  require 0 <= step < curve_size
+
+  spec cuts = Speedup { service, cut: step * cut_step }.alone()
+  spec saved = selected.sum(request => saved_at(request.trace, no_cuts, service, step))
+  claim saved == selected.sum(request => saved_by(request.trace, cuts))
+  claim saved
+    == selected.sum(request => request.trace.duration)
+      - selected.sum(request => call_time(request.trace, cuts))
+
+  if selected.last() is some(last) {
+    saves_alone(selected[..selected.size - 1], service, step)
+    nothing_saves_nothing(last.trace)
   }
 }
 
@@ -170,7 +198,7 @@ pub proof fn curve_is_under_its_line(
     speedup = Speedup { service, cut: step * cut_step }
     curve_is_under_its_line(selected[..selected.size - 1], others, service, step)
     deeper_is_no_worse(last.trace, others, others.including(speedup))
-    adds_at_most_its_share(replay(last.trace, others), last.trace, others, speedup)
+    adds_at_most_its_share(last.trace, others, speedup)
     if step > 0 {
       lighter = Speedup { service, cut: (step - 1) * cut_step }
       deeper_is_no_worse(last.trace, others.including(lighter), others.including(speedup))

@@ -48,7 +48,9 @@ pub view GainChart() {
       <text x="125" y="114" text-anchor="middle">"50%"</text>
       <text x="250" y="114" text-anchor="end">"instant"</text>
     </svg>
-    <figcaption>if @others != no_cuts { "The plan's other cuts are made first. " } {verdict()}</figcaption>
+    <figcaption>
+      if @others != no_cuts { "The plan's other cuts are made first. " } {verdict()}
+    </figcaption>
   </figure>
 }
 

@@ -1,10 +1,10 @@
 // What each row of a plan saves a selection of requests, by itself and on top of the rows above it.
-import ./forecasts { replayed_durations }
-import ./histograms { is_percentile, p95_of }
 import ./plans { Plan, together }
-import ./replays { Speedup }
+import ./replays { Cuts, Speedup, no_cuts }
 import ./requests { Request, are_numbered_in_order }
-import ./timings { Timings, total_time }
+import ./savings { deeper_is_no_worse, nothing_saves_nothing }
+import ./services { Service }
+import ./timings { Timings, is_p95, total_time }
 
 // `alone` and `adds` are totals for the selection, so nothing here has been rounded.
 pub data Payoff { alone: Int, adds: Int, p95: Int }
@@ -46,7 +46,7 @@ spec fn Payoff.is_of(self, selected: [Request], rows: [Speedup], at: Int) -> Boo
   (above, so_far) = (together(rows[..at]), together(rows[..at + 1]))
   @alone == recorded_time(selected) - total_time(selected, rows[at].alone())
     and @adds == total_time(selected, above) - total_time(selected, so_far)
-    and is_percentile(@p95, replayed_durations(selected, so_far), 95)
+    and is_p95(@p95, selected, so_far)
 }
 
 // With nothing selected, there are no figures.
@@ -67,13 +67,58 @@ pub fn PlanReplays.payoffs(self, selected: [Request]) -> Payoffs? {
   if selected.is_empty() { return none }
   recorded = selected.sum(request => Int(request.trace.duration))
   var rows = List<Payoff>(), before = recorded
-  for stage in @stages {
-    durations = stage.so_far.durations(selected)
-    after = durations.sum(time => Int(time))
-    alone = recorded - stage.alone.durations(selected).sum(time => Int(time))
-    rows.push(Payoff { alone, adds: before - after, p95: p95_of(durations) })
+  proof starts_as_recorded(selected)
+  for at, stage in @stages {
+    invariant rows.size == at and rows.sum(row => row.adds) == recorded - before
+    invariant if were_replayed {
+      before == total_time(selected, together(@plan.rows[..at]))
+        and every done, row in rows { row.is_of(selected, @plan.rows, done) }
+    }
+
+    after = stage.so_far.total(selected)
+    alone = recorded - stage.alone.total(selected)
+    rows.push(Payoff { alone, adds: before - after, p95: stage.so_far.p95(selected) })
     before = after
   }
 
   Payoffs { rows, total: recorded - before }
+}
+
+proof fn starts_as_recorded(selected: [Request]) {
+  claim total_time(selected, no_cuts) == recorded_time(selected)
+
+  if selected.last() is some(last) {
+    starts_as_recorded(selected[..selected.size - 1])
+    nothing_saves_nothing(last.trace)
+  }
+}
+
+// The whole plan saves the same in any order of its rows.
+pub proof fn any_order_saves_the_same(plan: Plan, reordered: Plan, selected: [Request]) {
+  require is_permutation(plan.rows, reordered.rows)
+  claim total_time(selected, plan.cuts()) == total_time(selected, reordered.cuts())
+
+  prove every service: Service { plan.cuts().to(service) == reordered.cuts().to(service) }
+
+  deeper_saves_no_less(selected, plan.cuts(), reordered.cuts())
+  deeper_saves_no_less(selected, reordered.cuts(), plan.cuts())
+}
+
+// No row slows the requests down, so "Adds" is never below nothing.
+pub proof fn no_row_adds_time(plan: Plan, at: Size, selected: [Request]) {
+  require at < plan.rows.size
+  claim total_time(selected, together(plan.rows[..at + 1]))
+    <= total_time(selected, together(plan.rows[..at]))
+
+  deeper_saves_no_less(selected, together(plan.rows[..at]), together(plan.rows[..at + 1]))
+}
+
+proof fn deeper_saves_no_less(selected: [Request], light: Cuts, deep: Cuts) {
+  require every service: Service { light.to(service) <= deep.to(service) }
+  claim total_time(selected, deep) <= total_time(selected, light)
+
+  if selected.last() is some(last) {
+    deeper_saves_no_less(selected[..selected.size - 1], light, deep)
+    deeper_is_no_worse(last.trace, light, deep)
+  }
 }

@@ -1,7 +1,7 @@
 // What speedups can and can't save, proved for every trace. Nothing here runs.
 import ./chains { waited_for, waited_for_in_step }
 import ./profiles { work_in, work_in_step }
-import ./replays { Cuts, Speedup, call_time, is_replay, step_time }
+import ./replays { Cuts, Speedup, call_time, is_replay, longest, no_cuts, step_time }
 import ./services { Operation, Service }
 import ./traces { Call, Step, Ticks, slowest }
 
@@ -43,12 +43,80 @@ pub proof fn saves_at_most_its_share(call: Call, speedup: Speedup) {
 }
 
 // The same goes on top of any other cuts, for the service's time on the chain that they leave.
-pub proof fn adds_at_most_its_share(left: Call, call: Call, others: Cuts, speedup: Speedup) {
-  require is_replay(left, call, others) and others.to(speedup.service) == 0
+pub proof fn adds_at_most_its_share(call: Call, others: Cuts, speedup: Speedup) {
+  require others.to(speedup.service) == 0
   claim (call_time(call, others) - call_time(call, others.including(speedup))) * 100
-    <= waited_for(left, speedup.service) * speedup.cut
+    <= wait_left(call, others, speedup.service) * speedup.cut
 
-  saves_at_most_its_share(left, speedup)
+  (owner, cuts) = (call.operation.service, others.including(speedup))
+  prove every step in call.steps {
+    (step_time(step, owner, others) - step_time(step, owner, cuts)) * 100
+      <= wait_left_in_step(step, owner, others, speedup.service) * speedup.cut
+  } by {
+    if step is :wait(calls) and slowest_left(calls, others) is some(at) {
+      adds_at_most_its_share(calls[at], others, speedup)
+    }
+  }
+
+  prove every count in 0..=call.steps.size {
+    steps = call.steps[..count]
+    saved = steps.sum(step => step_time(step, owner, others))
+      - steps.sum(step => step_time(step, owner, cuts))
+    saved * 100
+      <= steps.sum(step => wait_left_in_step(step, owner, others, speedup.service)) * speedup.cut
+  }
+}
+
+// A service's time on the chain that some cuts leave. `leaves_its_wait` shows that it's just that.
+pub spec fn wait_left(call: Call, cuts: Cuts, service: Service) -> Int {
+  call.steps.sum(step => wait_left_in_step(step, call.operation.service, cuts, service))
+}
+
+pub spec fn wait_left_in_step(step: Step, owner: Service, cuts: Cuts, service: Service) -> Int {
+  match step {
+    :work(_) if owner == service => step_time(step, owner, cuts)
+    :wait(calls) if slowest_left(calls, cuts) is some(at) => wait_left(calls[at], cuts, service)
+    else => 0
+  }
+}
+
+pub spec fn slowest_left(calls: [Call], cuts: Cuts) -> Size? {
+  times = calls.map(call => call_time(call, cuts))
+  times.find(longest(times))
+}
+
+pub proof fn leaves_its_wait(replayed: Call, call: Call, cuts: Cuts, service: Service) {
+  require is_replay(replayed, call, cuts)
+  claim replayed.duration == call_time(call, cuts)
+  claim waited_for(replayed, service) == wait_left(call, cuts, service)
+
+  owner = call.operation.service
+  prove every at, step in call.steps {
+    replayed.steps[at].duration() == step_time(step, owner, cuts)
+      and waited_for_in_step(replayed.steps[at], owner, service)
+        == wait_left_in_step(step, owner, cuts, service)
+  } by {
+    if step is :wait(calls) and replayed.steps[at] is :wait(replays) {
+      prove every i in 0..calls.size {
+        replays[i].duration == call_time(calls[i], cuts)
+          and waited_for(replays[i], service) == wait_left(calls[i], cuts, service)
+      } by {
+        leaves_its_wait(replays[i], calls[i], cuts, service)
+      }
+
+      prove slowest(replays) == slowest_left(calls, cuts)
+    }
+  }
+}
+
+// With no cuts, a request takes as long as it did.
+pub proof fn nothing_saves_nothing(call: Call) {
+  claim call_time(call, no_cuts) == call.duration
+
+  never_slower(call, no_cuts)
+  nothing = Speedup { service: :checkout, cut: 0 }
+  saves_at_most_its_share(call, nothing)
+  deeper_is_no_worse(call, no_cuts, nothing.alone())
 }
 
 // No cuts ever make a request slower.

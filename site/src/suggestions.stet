@@ -1,10 +1,9 @@
 // Which of the shop's services to try next, by what halving each would gain on top of a plan.
-import ./forecasts { replayed_durations }
-import ./histograms { average, is_average, p95_of }
-import ./replays { Cuts, Speedup }
+import ./histograms { average, is_average }
+import ./replays { Cuts, Speedup, call_time }
 import ./requests { Request, are_numbered_in_order }
 import ./services { Service }
-import ./timings { Timings, total_time }
+import ./timings { Timings, is_p95, total_time }
 
 const most_suggestions = 3
 
@@ -55,35 +54,44 @@ pub fn Trials.new(requests: [Request], kept: Cuts) -> Trials {
 }
 
 spec fn Suggestion.is_of(self, selected: [Request], kept: Cuts, measure: Measure) -> Bool {
-  after = kept.including(halved(@service))
+  after = kept.including(Speedup { service: @service, cut: 50 })
   match measure {
     :mean =>
       is_average(@gain, total_time(selected, kept) - total_time(selected, after), selected.size)
-    :p95 => @gain
-      == p95_of(replayed_durations(selected, kept)) - p95_of(replayed_durations(selected, after))
+    :p95 => any request in selected {
+      before = call_time(request.trace, kept)
+      is_p95(before, selected, kept) and is_p95(before - @gain, selected, after)
+    }
   }
 }
 
 // Returns the gain of each of the shop's services that isn't planned.
 pub fn Trials.gains(self, selected: [Request], measure: Measure) -> List<Suggestion> {
   require not selected.is_empty()
+  spec were_replayed = every request in selected { @requests.has(request) }
   claim result.map(found => found.service)
     == Service.all.filter(service => not service.is_outside and @kept.to(service) == 0)
-  claim if every request in selected { @requests.has(request) } {
+  claim if were_replayed {
     every found in result { found.is_of(selected, @kept, measure) }
   }
 
-  before = @before.durations(selected)
-  (total, p95) = (before.sum(time => Int(time)), p95_of(before))
-  @trials.map(trial => {
-    after = trial.after.durations(selected)
-    gain = match measure {
-      :mean => average(total - after.sum(time => Int(time)), selected.size)
-      :p95 => p95 - p95_of(after)
+  (total, p95) = (@before.total(selected), @before.p95(selected))
+  var gains = List<Suggestion>()
+  for at, trial in @trials {
+    invariant gains.map(found => found.service) == @trials[..at].map(done => done.service)
+    invariant if were_replayed {
+      every found in gains { found.is_of(selected, @kept, measure) }
     }
 
-    Suggestion { service: trial.service, gain }
-  })
+    gain = match measure {
+      :mean => average(total - trial.after.total(selected), selected.size)
+      :p95 => p95 - trial.after.p95(selected)
+    }
+
+    gains.push(Suggestion { service: trial.service, gain })
+  }
+
+  gains
 }
 
 spec fn Suggestion.is_no_worse_than(self, other: Suggestion) -> Bool {

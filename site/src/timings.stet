@@ -1,11 +1,16 @@
 // How long every request takes under some cuts. A plan's figures need dozens of replays, which is
 // too slow to repeat as a brush moves, so each is done once and then read for each selection.
 import ./forecasts { replayed_durations }
+import ./histograms { p95_of }
 import ./replays { Cuts, call_time }
 import ./requests { Request, are_numbered_in_order }
 import ./traces { Ticks }
 
-pub type Timings { in_order: List<Ticks>, requests: ProofOnly<List<Request>>, cuts: ProofOnly<Cuts> }
+pub type Timings {
+  in_order: List<Ticks>,
+  requests: ProofOnly<List<Request>>,
+  cuts: ProofOnly<Cuts>,
+}
   claim every request in @requests {
     @in_order.get(request.number - 1) is some(time) and time == call_time(request.trace, @cuts)
   }
@@ -25,16 +30,29 @@ pub fn Timings.new(requests: [Request], cuts: Cuts) -> Timings {
   }
 }
 
-pub fn Timings.durations(self, selected: [Request]) -> List<Ticks> {
-  claim result.size == selected.size
+pub fn Timings.total(self, selected: [Request]) -> Int {
   claim if every request in selected { @requests.has(request) } {
-    result == replayed_durations(selected, @cuts)
-      and result.sum(time => Int(time)) == total_time(selected, @cuts)
+    result == total_time(selected, @cuts)
   }
 
-  selected.map(request => @in_order[request.number - 1])
+  selected.sum(request => Int(@in_order[request.number - 1]))
+}
+
+pub fn Timings.p95(self, selected: [Request]) -> Int {
+  require not selected.is_empty()
+  claim if every request in selected { @requests.has(request) } { is_p95(result, selected, @cuts) }
+
+  p95_of(selected.map(request => @in_order[request.number - 1]))
 }
 
 pub spec fn total_time(requests: [Request], cuts: Cuts) -> Int {
   requests.sum(request => call_time(request.trace, cuts))
+}
+
+// It's the shortest of the replayed durations that has at least 95% of them at or below it.
+pub spec fn is_p95(time: Int, requests: [Request], cuts: Cuts) -> Bool {
+  (any request in requests { call_time(request.trace, cuts) == time })
+    and requests.count(request => call_time(request.trace, cuts) <= time) * 100
+      >= requests.size * 95
+    and requests.count(request => call_time(request.trace, cuts) < time) * 100 < requests.size * 95
 }

@@ -70,12 +70,7 @@ view Waterfall(recorded: Call) {
   <div>
     <Chain id="recorded-chain" label="Chain as recorded" trace={recorded} scale={@scale}/>
     if dashboard.is_replaying {
-      <Chain
-        id="replayed-chain"
-        label={dashboard.cuts.words()}
-        trace={@shown}
-        scale={@scale}
-      />
+      <Chain id="replayed-chain" label={dashboard.cuts.words()} trace={@shown} scale={@scale}/>
     }
     <CallRows calls={@calls} folded={edit @folded} label="The request's calls">
       view call_row(at) {
