@@ -46,11 +46,7 @@ pub fn Gains.new(requests: [Request], others: Cuts, service: Service) -> Gains {
   claim result.others == others
 
   var by_request = Map<Int, Prospect>()
-  for at, request in requests {
-    invariant every done in requests[..at] {
-      by_request.get(done.number) is some(prospect) and prospect.is_of(done.trace, others, service)
-    }
-
+  for request in requests {
     by_request[request.number] = prospect_of(request.trace, others, service)
   }
 

@@ -99,9 +99,6 @@ pub proof fn any_order_saves_the_same(plan: Plan, reordered: Plan, selected: [Re
   claim total_time(selected, plan.cuts()) == total_time(selected, reordered.cuts())
 
   prove every service: Service { plan.cuts().to(service) == reordered.cuts().to(service) }
-
-  deeper_saves_no_less(selected, plan.cuts(), reordered.cuts())
-  deeper_saves_no_less(selected, reordered.cuts(), plan.cuts())
 }
 
 // No row slows the requests down, so "Adds" is never below nothing.

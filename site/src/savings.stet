@@ -104,6 +104,7 @@ pub proof fn leaves_its_wait(replayed: Call, call: Call, cuts: Cuts, service: Se
         leaves_its_wait(replays[i], calls[i], cuts, service)
       }
 
+      // So both blame the same call for the wait, even in a tie.
       prove slowest(replays) == slowest_left(calls, cuts)
     }
   }
@@ -116,7 +117,6 @@ pub proof fn nothing_saves_nothing(call: Call) {
   never_slower(call, no_cuts)
   nothing = Speedup { service: :checkout, cut: 0 }
   saves_at_most_its_share(call, nothing)
-  deeper_is_no_worse(call, no_cuts, nothing.alone())
 }
 
 // No cuts ever make a request slower.

@@ -77,8 +77,7 @@ pub fn Trials.gains(self, selected: [Request], measure: Measure) -> List<Suggest
 
   (total, p95) = (@before.total(selected), @before.p95(selected))
   var gains = List<Suggestion>()
-  for at, trial in @trials {
-    invariant gains.map(found => found.service) == @trials[..at].map(done => done.service)
+  for trial in @trials {
     invariant if were_replayed {
       every found in gains { found.is_of(selected, @kept, measure) }
     }
