@@ -60,6 +60,10 @@ hgroup p { margin: 0; font-size: .8125rem; color: var(--muted-foreground) }
 .pair > :first-child { flex: 1 1 25rem }
 .pair > :last-child { flex: 4 1 27rem }
 
+/* The plan goes beside "Try next" only where each of its rows still fits on one line. */
+.planning > :first-child { flex-basis: 15rem }
+.planning > :last-child { flex: 2 1 36.5rem }
+
 .service-checkout { --service: light-dark(#525c70, #a3adc2) }
 .service-cart { --service: light-dark(#9a6a3d, #c79a6e) }
 .service-pricing { --service: light-dark(#d9a000, #f2c53d) }

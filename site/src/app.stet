@@ -19,7 +19,7 @@ view Page() {
     <div class="board">
       <HistogramPanel/>
       <SpeedupPanel/>
-      <div class="pair"><NextPanel/><PlanPanel/></div>
+      <div class="pair planning"><NextPanel/><PlanPanel/></div>
       <div class="pair"><RankingPanel/><TreePanel/></div>
       <TracePanel/>
     </div>

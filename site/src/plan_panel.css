@@ -22,7 +22,7 @@ hgroup { flex: 1 1 10rem }
     border-bottom: 1px solid var(--border);
     background: var(--row-background);
   }
-  .plan :global(:is(td, th)) { grid-area: 2 / span 4; width: auto; height: auto; padding: 0; border: 0; box-shadow: none }
+  .plan :global(:is(td, th)) { grid-area: 2 / span 4; width: auto; max-width: none; height: auto; padding: 0; border: 0; box-shadow: none }
   .plan :global(th) { font-size: .75rem }
   .plan :global(:is(td, th):nth-child(1)) { grid-area: 1 / span 6 }
   .plan :global(:is(td, th):nth-child(2)) { grid-area: 1 / span 2 }
