@@ -1,6 +1,6 @@
 # What Checkout Waits For
 
-A tracing dashboard that adds up only the calls that held up each request, and estimates the gain from speeding up one service. It invents 2,000 checkouts across five releases of an online shop, and runs wholly in the browser. It's written in Stet, whose pages are experimental.
+A tracing dashboard that adds up only the calls that held up each request, and estimates the gain from speeding up one service, or several together. It invents 2,000 checkouts across five releases of an online shop, and runs wholly in the browser. It's written in Stet, whose pages are experimental.
 
     stet run --watch    # serves it at http://127.0.0.1:8080, with Node 22.15 or later
     stet prove          # proves the claims
@@ -12,10 +12,11 @@ A tracing dashboard that adds up only the calls that held up each request, and e
 - **Select requests.** Click a release, and drag across the histogram or move the thumbs under it. Drag the brush to slide it, click outside it to clear it, or press Escape to give up a drag. A press that moves under 4 pixels is a click. The service ranking and the merged call tree follow.
 - **Sort the ranking.** Choosing a new column puts the largest first, and choosing it again reverses that. Rows that tie keep the longer wait first, unless you choose another column with Shift held to settle them.
 - **Speed up a service.** Click it in the ranking, and move the slider. The selected traces are replayed into the histogram, and the side panel shows where the gain levels off and who takes over.
+- **Plan several speedups.** Press "Add to plan" to keep a cut, and go on to another service, or to one that "Try next" suggests. Each row of the plan has buttons to move or remove it, and its name chooses that service.
 - **Watch one request.** The last panel draws a trace with its critical chain, which jumps to another call as the slider moves. To see how long a piece took, point at it, or Tab to the chain and use the arrow keys.
 - **Fold a call.** Click it in either tree. It stays folded whatever is selected.
 
-Try the Recommender, which does the most work and saves next to nothing. Then press "Slow tail", or see what Bank can save in v4.2 and then in v4.3, where a slower Fraud runs beside it.
+Try the Recommender, which does the most work and saves next to nothing. Then press "Slow tail", or see what Bank can save in v4.2 and then in v4.3, where a slower Fraud runs beside it. Halving Bank saves 45.8 ms and halving Fraud 17.5 ms, but a plan of both saves 89.5 ms.
 
 ## The rules that it keeps
 
@@ -36,18 +37,21 @@ In the merged tree, "Waited" is per request and "Each call" is per call. So a ro
 
 ### Proved
 
-These hold for every trace and every selection. The files are in site/src.
+These hold for every trace, every selection and every plan. The files are in site/src.
 
 | Rule | Where |
 |-|-|
-| A chain's pieces add up exactly to the request's duration. They lie inside the request, and no two overlap. | chains.stet |
+| A chain's pieces add up exactly to the request's duration, as recorded or under any cuts. They lie inside the request, and no two overlap. | chains.stet |
 | A wait lasts as long as its slowest call, and only that call is blamed for it. A tie goes to the first. | traces.stet, chains.stet |
 | The solid pieces in the close-up's rows add up to the request's duration too. | timelines.stet |
-| A replay has the same calls and steps in the same order. All of the service's own work is cut, even in a call that nobody waits for, and no other service's is. | replays.stet, savings.stet |
+| A replay has the same calls and steps in the same order. All of a service's own work is cut once, by that service's one cut, even in a call that nobody waits for. A service with no cut keeps all of its work. | replays.stet, savings.stet |
 | A replay takes just the time that the shrunk work gives, with each wait ending when its slowest call now does. | replays.stet |
-| No speedup ends a wait before a parallel call that the service wasn't holding up. | savings.stet |
-| A cut of n% saves at most n% of the service's time on the chain, so a service that's off the chain saves nothing. | savings.stet |
-| A speedup never slows a request, and a deeper cut never saves less. | savings.stet |
+| No lone speedup ends a wait before a parallel call that the service wasn't holding up. | savings.stet |
+| A cut of n% saves at most n% of the service's time on the chain, so a service that's off the chain saves nothing. On top of cuts to other services, that's its time on the chain that they leave. | savings.stet |
+| Adding or deepening a cut never slows a request, whatever else is cut. | savings.stet |
+| A plan has at most one row for a service, and none at 0%. Its cuts are just those of its rows. Keeping, moving or removing a row leaves the others as they were, and in order. | plans.stet |
+| A row's "Alone", "Adds" and 95th percentile are those of replaying the selected requests, though they're read from a cache. Before rounding, no "Adds" is below nothing, and they sum exactly to the total. That's what replaying the whole plan saves, in any order of its rows. | payoffs.stet, timings.stet |
+| "Try next" weighs just the shop's services that have no kept cut, each by what halving it gains on top of the kept cuts. It lists the three largest gains above 0.0 ms, or as many as there are, largest first and with ties in the services' fixed order. | suggestions.stet |
 | Time in "Bank approve" or "Carrier quote" is never counted as the own work of one of the shop's services, and no cut to one of those shortens it. Only those two calls are an outside service's. | savings.stet, services.stet |
 | A selection has all of the requests of its release and its range of durations, once each, and no others. | selections.stet |
 | A new brush covers the bars at both ends of the drag. One that slides keeps its width, and follows the drag until it meets an end. | selections.stet |
@@ -57,7 +61,7 @@ These hold for every trace and every selection. The files are in site/src.
 | "Does the most work" and "Best one to speed up" never name an outside service. They are the rows of the shop's services with the most "Work" and the most "Can save". | rankings.stet |
 | The merged tree's solid parts lie end to end and make up the whole request, and give each service the same total wait as the ranking. | merging.stet, requests.stet |
 | Each node of that tree has one row, with the node's figures. Its wait is its own work plus its children's waits, and no two of its children are the same operation. | merging.stet |
-| Each point of the gain curve is what replaying the selected requests with that cut saves, though it's read from a cache. So it agrees with the replayed durations, and ends at "Can save". It never falls, or rises above the straight line. | forecasts.stet |
+| Each point of the gain curve is what that cut saves the selected requests on top of the other cuts, though it's read from a cache. So it agrees with the replayed durations, and with no other cuts it ends at "Can save". It never falls, or rises above the straight line, which ends at the service's wait once the other cuts are made. | forecasts.stet, savings.stet |
 | "How the wait moves" is each service's time on the replayed chains less that on the recorded ones. No service whose wait changes is left out of the list, and the changes add up to the change in duration. | forecasts.stet |
 | The histogram counts each duration that it's given in just one bar, the one whose range has it. | histograms.stet |
 | An average is the nearest tenth of a millisecond. The median, the 95th percentile and the request that's picked for the close-up go by the nearest rank. | histograms.stet, selections.stet |
@@ -65,8 +69,8 @@ These hold for every trace and every selection. The files are in site/src.
 
 ### Where the proofs stop
 
-- They end at the values that the views are given. Nothing proves that a view passes on the right selection and speedup, or draws the answer. The views also do a little of their own: they subtract two totals for "saved per request", pick the curve's caption, and hide a change in wait that rounds to nothing.
-- The curve's proof is for a selection out of the requests that its cache was made from. A cache of other traffic would give a wrong curve without a panic, and only a test shows that the page renews it.
+- They end at the values that the views are given. Nothing proves that a view passes on the right selection and cuts, or draws the answer. The views also do a little of their own: they subtract two totals for "saved per request", round the plan's totals to averages, pick the curve's caption, and hide a change in wait that rounds to nothing.
+- The proofs of the curve, the plan's figures and "Try next" are for a selection out of the requests that their caches were made from. A cache of other traffic would give wrong figures without a panic, and only tests show that the page renews them.
 - The tree's proofs fix each service's total, but not which of that service's rows gets it.
 - The chain's proofs fix each service's total, but not the order of its pieces, or which call the close-up says is on the chain.
 - The solid parts of a tree add up with every row open. A folded call hides those below it.
@@ -74,8 +78,10 @@ These hold for every trace and every selection. The files are in site/src.
 
 ### Only tested
 
-- In the merged tree: which row a call goes to, how the rows nest, and the "Each call" column.
+- In the merged tree: which row a call goes to, how the rows nest, the "Each call" column, and the calls per request.
 - In the close-up: when each call and each piece begins, which row a solid piece is in, and time to spare. That's tested by slowing a call by just that much, and then by a tenth of a millisecond more.
+- What the slider does as a service is chosen or a row is removed, that its cut is replayed in place of the planned one, and how a label names the cuts.
+- That a plan of fourteen rows shows whole from 320 pixels up, which is tried at 20 widths, and that the legend is clear of the plot.
 - The order of "How the wait moves", and that it names no service twice.
 - Which service a finding names in a tie, and the order that the ranking's headings give.
 - That the ranking shows whole, with no sideways scrolling, from 320 pixels up. It's tried at 57 widths.
@@ -83,11 +89,11 @@ These hold for every trace and every selection. The files are in site/src.
 - That a release changes only the work that its card names, which is tried on generated seeds.
 - The rest of the invented traffic, the gestures and keys, folding, how figures are written, and all that's drawn.
 
-The page tests read back the figures and measure the bars. They compare them with model.tests, which finds chains in another way, from timestamps alone. Chains and merged trees are also compared with it on generated traces.
+The page tests read back the figures and measure the bars. They compare them with model.tests, which finds chains in another way, from timestamps alone. Chains, merged trees, a plan's figures and the gains in "Try next" are also compared with it on generated traces.
 
 ### Checked as it runs
 
-The page panics, and shows no wrong figure, if the curve's cache is given requests that aren't numbered from 1 or is asked for a number that it doesn't have, or if a trace is merged into a node of another operation. Overflow, indexes and the ranges of a time, a cut and a brush are checked wherever they aren't proved.
+The page panics, and shows no wrong figure, if a cache of replays is given requests that aren't numbered from 1 or is asked for a number that it doesn't have, or if a trace is merged into a node of another operation. Overflow, indexes and the ranges of a time, a cut and a brush are checked wherever they aren't proved.
 
 ## What the numbers assume
 
@@ -95,13 +101,14 @@ The page panics, and shows no wrong figure, if the curve's cache is given reques
 - Every release serves the same 400 customers, with the same luck, so two cards differ only by what the releases changed.
 - Carrier stands for both carriers, so a cut to it speeds up both.
 - Time is in whole tenths of a millisecond, and each step's saving is rounded down. One request's figures add up exactly on the screen. Averages are rounded one by one, so their sum can be a few tenths off.
-- A brush selects by recorded duration, so a replay never changes which requests are selected. The ranking and the merged tree also stay as recorded.
+- A brush selects by recorded duration, so a replay never changes which requests are selected. The cards, the findings, the ranking and the merged tree also stay as recorded.
 - The last bar has everything from 990 ms up. Percentiles go by the nearest rank.
 - Nothing is saved, and a reload brings back the first traffic.
 
 ## Stet's parts
 
-The ranking is extra/data_table, both call trees are extra/tree_view, and the thumbs are widgets/range_slider. It also uses the starter's look, tooltips, list_keys and icons. There's no part for charts, so those are drawn by hand. These might have fitted:
+The ranking and the plan are extra/data_table, both call trees are extra/tree_view, and the thumbs are widgets/range_slider. It also uses the starter's look, tooltips, list_keys and icons. There's no part for charts, so those are drawn by hand. These might have fitted:
 
 - widgets/tabs, for the releases. They filter several panels and don't switch one, so they're toggle buttons.
+- extra/sortable, for the plan's rows. Its guide says that it doesn't suit a table, and these rows have columns of figures, so each has buttons to move it up or down.
 - extra/panes, for the layout. Its panes fill a fixed parent, and these panels scroll with the page and stack on a phone.
