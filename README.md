@@ -20,9 +20,16 @@ Try the Recommender, which does the most work and saves next to nothing. Then pr
 
 ## The rules that it keeps
 
-A call takes steps in order. In each it works, or waits for some parallel calls, or sends off a call that nobody waits for. The *critical chain* is its own work, and the chain of the slowest call in each wait. A speedup shrinks only a service's own work, and not the other services that it calls.
+A call takes steps in order. In each it works, or waits for some parallel calls, or sends off a call that nobody waits for. The *critical chain* is its own work, and the chain of the slowest call in each wait. A speedup shrinks only a service's own work, and not the other services that it calls. On top of any other cuts, it never ends a wait before a parallel call that its service wasn't holding up once those are made.
 
 There are fourteen services. Bank and Carrier are outside the shop, and can be sped up like any other, since a shop can change its bank. The two findings at the top are advice to the shop's developers, so they choose among the other twelve. A tie there goes to the longer wait, and then by the services' fixed order.
+
+The ranking ends with two *totals*: "In the shop" for those twelve, and then "Outside the shop" for Bank and Carrier.
+
+- Every service is in just one. Before rounding, the two waits sum exactly to the selected requests' durations.
+- "Waited" and "Work" are the sums of its services' own. "Can save" is what's saved if all of them took no time at once. That isn't the sum of their rows, since parallel calls get in each other's way.
+- Each figure is per selected request, as recorded, and is rounded once, at the end.
+- The totals stay last in any sort, have no bar and can't be chosen. With nothing selected, they aren't shown.
 
 A *plan* keeps several cuts in order, with at most one row for each service and none at 0%.
 
