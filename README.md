@@ -53,7 +53,7 @@ These hold for every trace, every selection and every plan. The files are in sit
 | The solid pieces in the close-up's rows add up to the request's duration too. | timelines.stet |
 | A replay has the same calls and steps in the same order. All of a service's own work is cut once, by that service's one cut, even in a call that nobody waits for. A service with no cut keeps all of its work. | replays.stet, savings.stet |
 | A replay takes just the time that the shrunk work gives, with each wait ending when its slowest call now does. | replays.stet |
-| No lone speedup ends a wait before a parallel call that the service wasn't holding up. | savings.stet |
+| No speedup ends a wait before a parallel call that the service wasn't holding up. On top of any other cuts, that goes by the call's chain and duration once those are made. | savings.stet |
 | A cut of n% saves at most n% of the service's time on the chain, so a service that's off the chain saves nothing. On top of cuts to other services, that's its time on the chain that they leave. | savings.stet |
 | Adding or deepening a cut never slows a request, whatever else is cut. | savings.stet |
 | A plan has at most one row for a service, and none at 0%. Its cuts are just those of its rows. Keeping, moving or removing a row leaves the others as they were, and in order. | plans.stet |

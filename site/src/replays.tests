@@ -42,6 +42,15 @@ test "two cuts save more together than apart, where each was in the other's way"
   expect replayed_duration(small_order(), together([pricing, shipping])) == 80
 }
 
+test "on top of another cut, a speedup stops at the parallel call as that cut leaves it" {
+  // Shipping now takes 60 ticks, and Pricing's call can get down to Database's 50.
+  others = Speedup { service: :shipping, cut: 25 }.alone()
+  cuts: List<Percent> = [0, 60, 80, 100]
+  expect cuts.map(cut => {
+    Int(replayed_duration(small_order(), others.including(Speedup { service: :pricing, cut })))
+  }) == [130, 100, 90, 90]
+}
+
 test "a second cut of a service takes the place of the first" {
   halved = Speedup { service: :checkout, cut: 50 }
   expect replayed_duration(small_order(), together([halved, halved])) == 115

@@ -18,6 +18,42 @@ pub proof fn stops_at_the_next_slowest(
   saves_at_most_its_share(other, speedup)
 }
 
+// Nor can it on top of any other cuts. The parallel call is then taken as those cuts leave it, and
+// the speedup may replace one of them, as the slider does a planned cut.
+pub proof fn stops_at_the_next_slowest_left(
+  calls: List<Call>,
+  other: Call,
+  owner: Service,
+  others: Cuts,
+  speedup: Speedup,
+) {
+  require calls.has(other) and wait_left(other, others, speedup.service) == 0
+  claim step_time(:wait(calls), owner, others.including(speedup)) >= call_time(other, others)
+
+  adds_at_most_its_wait(other, others, speedup)
+}
+
+proof fn adds_at_most_its_wait(call: Call, others: Cuts, speedup: Speedup) {
+  claim call_time(call, others) - call_time(call, others.including(speedup))
+    <= wait_left(call, others, speedup.service)
+
+  (owner, cuts) = (call.operation.service, others.including(speedup))
+  prove every step in call.steps {
+    step_time(step, owner, others) - step_time(step, owner, cuts)
+      <= wait_left_in_step(step, owner, others, speedup.service)
+  } by {
+    if step is :wait(calls) and slowest_left(calls, others) is some(at) {
+      adds_at_most_its_wait(calls[at], others, speedup)
+    }
+  }
+
+  prove every count in 0..=call.steps.size {
+    steps = call.steps[..count]
+    steps.sum(step => step_time(step, owner, others)) - steps.sum(step => step_time(step, owner, cuts))
+      <= steps.sum(step => wait_left_in_step(step, owner, others, speedup.service))
+  }
+}
+
 // Nobody is promised more than their cut of the time that the request waited for them. So a service
 // that isn't on the critical chain saves nothing.
 pub proof fn saves_at_most_its_share(call: Call, speedup: Speedup) {
