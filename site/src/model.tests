@@ -81,6 +81,31 @@ pub fn time_of(blames: [Blame], service: Service) -> Int {
   blames.filter(blame => blame.operation.service == service).sum(blame => blame.end - blame.start)
 }
 
+// Returns the wait, the work and the gain of some services together, in total for the traces.
+pub fn joint_figures(traces: [Call], services: [Service]) -> List<Int> {
+  blames = traces.flat_map(trace => timed(trace).blames())
+  whole_cuts = services.map(service => Speedup { service, cut: 100 })
+  [
+    services.sum(service => time_of(blames, service)),
+    traces.sum(trace => work_by(trace, services)),
+    traces.sum(trace => timed(trace).end - timed_with(trace, whole_cuts).end),
+  ]
+}
+
+fn work_by(call: Call, services: [Service]) -> Int {
+  call.steps.sum(step => match step {
+    :work(time) => if services.has(call.operation.service) { Int(time) } else { 0 }
+    :wait(children) => children.sum(child => work_by(child, services))
+    :send(child) => work_by(child, services)
+  })
+}
+
+// The services of each of the ranking's totals, in the order that they're shown.
+pub const sides: List<List<Service>> = [
+  Service.all.filter(service => service is not :bank | :carrier),
+  [:bank, :carrier],
+]
+
 // What the merged tree should say about the calls at one path.
 pub data Merged { calls: Int, elapsed: Int, waited: Int, own: Int }
 

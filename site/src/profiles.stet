@@ -1,24 +1,27 @@
 // Adds up where the time of some requests went, service by service.
 import ./chains { critical_chain, waited_for, waited_for_in_step, time_in }
-import ./replays { Speedup, replayed_duration, saved_by }
+import ./replays { Speedup, instant, replayed_duration, saved_by }
 import ./savings { never_slower, saves_at_most_its_share }
-import ./services { Service }
+import ./services { Service, Side }
 import ./traces { Call, Step }
 
 const service_count = Service.all.size
 
 // Each list has a total for each service. `waited` is its time on critical chains, `busy` is all
 // of its work, and `gain` is what would be saved if its work took no time at all.
+// `side_gain` is that for all of a side's services at once, which can't be found from their gains.
 pub type Profile {
   pub readonly requests: Int,
   pub readonly duration: Int,
   waited: List<Int>,
   busy: List<Int>,
   gain: List<Int>,
+  side_gain: List<Int>,
 }
   claim @waited.size == service_count
     and @busy.size == service_count
     and @gain.size == service_count
+    and @side_gain.size == Side.all.size
   // All of the requests' time is put down to some service, and none of it twice.
   claim @waited.sum() == @duration
   // Nobody is promised more than they were waited for, or waited for longer than they worked.
@@ -26,7 +29,8 @@ pub type Profile {
   claim @requests >= 0
 
 pub fn Profile.empty() -> Profile {
-  Profile { requests: 0, duration: 0, waited: zeros(), busy: zeros(), gain: zeros() }
+  side_gain = List.filled(Side.all.size, 0)
+  Profile { requests: 0, duration: 0, waited: zeros(), busy: zeros(), gain: zeros(), side_gain }
 }
 
 pub fn Profile.new(trace: Call) -> Profile {
@@ -36,6 +40,8 @@ pub fn Profile.new(trace: Call) -> Profile {
   claim every service: Service {
     result.best_gain(service) == saved_by(trace, Speedup { service, cut: 100 }.alone())
   }
+
+  claim every side: Side { result.joint_gain(side) == saved_by(trace, instant(side)) }
 
   prove every service: Service {
     0
@@ -54,7 +60,8 @@ pub fn Profile.new(trace: Call) -> Profile {
     trace.duration - replayed_duration(trace, Speedup { service, cut: 100 }.alone())
   })
 
-  Profile { requests: 1, duration: trace.duration, waited: waits(trace), busy, gain }
+  side_gain = Side.all.map(side => trace.duration - replayed_duration(trace, instant(side)))
+  Profile { requests: 1, duration: trace.duration, waited: waits(trace), busy, gain, side_gain }
 }
 
 pub fn Profile.plus(self, other: Profile) -> Profile {
@@ -65,18 +72,33 @@ pub fn Profile.plus(self, other: Profile) -> Profile {
       and result.best_gain(service) == @best_gain(service) + other.best_gain(service)
   }
 
+  claim every side: Side {
+    result.joint_gain(side) == @joint_gain(side) + other.joint_gain(side)
+  }
+
   Profile {
     requests: @requests + other.requests,
     duration: @duration + other.duration,
     waited: add_each(@waited, other.waited),
     busy: add_each(@busy, other.busy),
     gain: add_each(@gain, other.gain),
+    side_gain: add_each(@side_gain, other.side_gain),
   }
 }
 
 pub fn Profile.waited_on(self, service: Service) -> Int { @waited[Int(service)] }
 pub fn Profile.work_of(self, service: Service) -> Int { @busy[Int(service)] }
 pub fn Profile.best_gain(self, service: Service) -> Int { @gain[Int(service)] }
+
+pub fn Profile.joint_wait(self, side: Side) -> Int {
+  Service.all.sum(service => if service.side() == side { @waited_on(service) } else { 0 })
+}
+
+pub fn Profile.joint_work(self, side: Side) -> Int {
+  Service.all.sum(service => if service.side() == side { @work_of(service) } else { 0 })
+}
+
+pub fn Profile.joint_gain(self, side: Side) -> Int { @side_gain[Int(side)] }
 
 pub proof fn waits_add_up(profile: Profile) {
   claim Service.all.sum(service => profile.waited_on(service)) == profile.duration

@@ -2,7 +2,7 @@
 import fields
 import ./histograms { average, is_average }
 import ./profiles { Profile, waits_add_up }
-import ./services { Service }
+import ./services { Service, Side }
 
 // The times are averages for one request.
 pub data Rank { service: Service, waited: Int, work: Int, gain: Int }
@@ -42,6 +42,29 @@ pub fn rank(profile: Profile) -> List<Rank> {
   proof rounding_adds_up(rows, profile)
   prove rows.sum(row => profile.waited_on(row.service)) == profile.duration
   rows.sorted_by(row => -row.waited)
+}
+
+// The same three averages, for all of one side's services together.
+pub data Total { side: Side, waited: Int, work: Int, gain: Int }
+
+pub fn totals(profile: Profile) -> List<Total> {
+  claim result.map(total => total.side)
+    == if profile.requests == 0 { [] } else { [:shop, :outside] }
+
+  // Each figure is rounded once, from the exact total.
+  claim every total in result {
+    is_average(total.waited, profile.joint_wait(total.side), profile.requests)
+      and is_average(total.work, profile.joint_work(total.side), profile.requests)
+      and is_average(total.gain, profile.joint_gain(total.side), profile.requests)
+  }
+
+  if profile.requests == 0 { return [] }
+  Side.all.map(side => Total {
+    side,
+    waited: average(profile.joint_wait(side), profile.requests),
+    work: average(profile.joint_work(side), profile.requests),
+    gain: average(profile.joint_gain(side), profile.requests),
+  })
 }
 
 // The two findings are advice to the shop's developers, so they pass over outside services. A tie

@@ -1,4 +1,6 @@
-import ./samples { leaf, small_order }
+import ./model { joint_figures, sides }
+import ./requests { profile_of }
+import ./samples { Sketch, leaf, numbered, small_order }
 import ./traces { Call }
 
 test "the services are ranked by their average wait, and ties keep the services' order" {
@@ -15,6 +17,43 @@ test "the services are ranked by their average wait, and ties keep the services'
 }
 
 test "no requests have no ranking" { expect rank(Profile.empty()).is_empty() }
+test "no requests have no totals" { expect totals(Profile.empty()).is_empty() }
+
+test "a total can save more than its rows do, where each was in the other's way" {
+  profile = Profile(small_order())
+  expect rank(profile).sum(row => row.gain) == 70
+  expect totals(profile) == [
+    Total { side: :shop, waited: 130, work: 710, gain: 130 },
+    Total { side: :outside, waited: 0, work: 0, gain: 0 },
+  ]
+}
+
+test "a total can save less than its rows do, where they share the same lead" {
+  fraud = Call(:assess_risk, [:work(30), :wait([leaf(:read_rows, 30)])])
+  profile = Profile(Call(:place_order, [:wait([fraud, leaf(:approve_charge, 50)])]))
+  expect rank(profile).sum(row => row.gain) == 20
+  expect totals(profile) == [
+    Total { side: :shop, waited: 60, work: 60, gain: 10 },
+    Total { side: :outside, waited: 0, work: 50, gain: 0 },
+  ]
+}
+
+test "a total is rounded once, and isn't the sum of its rounded rows" {
+  profile = Profile(leaf(:approve_charge, 1)).plus(Profile(leaf(:quote_rate, 1)))
+  expect rank(profile).sum(row => row.waited) == 2
+  expect totals(profile)[1] == Total { side: :outside, waited: 1, work: 1, gain: 1 }
+}
+
+test "the totals are those that the timestamps give" (first: Sketch, rest: List<Sketch>) {
+  traces = ([first] + rest).map(sketch => sketch.call())
+  shown = totals(profile_of(numbered(traces)))
+  expect shown.size == 2
+  for at, total in shown {
+    expect joint_figures(traces, sides[at])
+        .map(exact => (2 * exact + traces.size) / (2 * traces.size))
+      == [total.waited, total.work, total.gain]
+  }
+}
 
 test "the findings pass over outside services, and a tie goes to the longer wait" {
   rows = [

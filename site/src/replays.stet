@@ -1,6 +1,6 @@
 // Replays a trace as if some services were faster. Every call takes the same steps in the same
 // order, and each wait ends when its slowest call now does. savings.stet proves what that can save.
-import ./services { Service }
+import ./services { Service, Side }
 import ./traces { Call, Step, Ticks }
 
 pub type Percent = Int where 0 <= it <= 100
@@ -28,6 +28,20 @@ pub fn Cuts.including(self, speedup: Speedup) -> Cuts {
 }
 
 pub fn Speedup.alone(self) -> Cuts { no_cuts.including(self) }
+
+// All of one side's services take no time, and the other side's are as recorded.
+pub fn instant(side: Side) -> Cuts {
+  claim every service: Service {
+    result.to(service) == if service.side() == side { 100 } else { 0 }
+  }
+
+  var cuts = no_cuts
+  for service in Service.all {
+    if service.side() == side { cuts = cuts.including(Speedup { service, cut: 100 }) }
+  }
+
+  cuts
+}
 
 pub fn Cuts.words(self) -> Text {
   services = Service.all.filter(service => @to(service) > 0)

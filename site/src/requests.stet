@@ -3,8 +3,8 @@ import ./chains { waited_for }
 import ./merging { Branch, Node, are_end_to_end, solid_time }
 import ./profiles { Profile, work_in }
 import ./releases { Release }
-import ./replays { Speedup, saved_by }
-import ./services { Service }
+import ./replays { Speedup, instant, saved_by }
+import ./services { Service, Side }
 import ./traces { Call }
 
 // The profile is worked out once, so that a brush only has to add profiles up. Both it and the
@@ -21,6 +21,7 @@ pub type Request {
   claim every service: Service {
     @profile.best_gain(service) == saved_by(@trace, Speedup { service, cut: 100 }.alone())
   }
+  claim every side: Side { @profile.joint_gain(side) == saved_by(@trace, instant(side)) }
 
 pub fn Request.new(number: Int, release: Release, take trace: Call) -> Request {
   profile = Frozen.of(Profile(trace))
@@ -46,6 +47,11 @@ pub fn profile_of(requests: [Request]) -> Profile {
   claim every service: Service {
     result.best_gain(service)
       == requests.sum(request => saved_by(request.trace, Speedup { service, cut: 100 }.alone()))
+  }
+
+  // A total's is what replaying them with a whole cut to each of its services saves.
+  claim every side: Side {
+    result.joint_gain(side) == requests.sum(request => saved_by(request.trace, instant(side)))
   }
 
   var total = Profile.empty()

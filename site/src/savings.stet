@@ -49,7 +49,8 @@ proof fn adds_at_most_its_wait(call: Call, others: Cuts, speedup: Speedup) {
 
   prove every count in 0..=call.steps.size {
     steps = call.steps[..count]
-    steps.sum(step => step_time(step, owner, others)) - steps.sum(step => step_time(step, owner, cuts))
+    steps.sum(step => step_time(step, owner, others))
+        - steps.sum(step => step_time(step, owner, cuts))
       <= steps.sum(step => wait_left_in_step(step, owner, others, speedup.service))
   }
 }

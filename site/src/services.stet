@@ -18,6 +18,17 @@ pub table Service | label: Str    | is_outside: Bool {
   carrier         | "Carrier"     | true
 }
 
+pub table Side | label: Str {
+  shop         | "In the shop"
+  outside      | "Outside the shop"
+}
+
+pub fn Service.side(self) -> Side {
+  claim (result == :outside) == (self is :bank | :carrier)
+
+  if @is_outside { :outside } else { :shop }
+}
+
 pub table Operation | service: Service | label: Str {
   place_order       | :checkout        | "place order"
   load_cart         | :cart            | "load"
