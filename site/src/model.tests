@@ -81,14 +81,14 @@ pub fn time_of(blames: [Blame], service: Service) -> Int {
   blames.filter(blame => blame.operation.service == service).sum(blame => blame.end - blame.start)
 }
 
-// Returns the wait, the work and the gain of some services together, in total for the traces.
-pub fn joint_figures(traces: [Call], services: [Service]) -> List<Int> {
-  blames = traces.flat_map(trace => timed(trace).blames())
+// Returns the wait, the work and the gain of some services together, in total for the requests.
+pub fn joint_figures(requests: [Request], services: [Service]) -> List<Int> {
+  blames = requests.flat_map(request => timed(request.trace).blames())
   whole_cuts = services.map(service => Speedup { service, cut: 100 })
   [
     services.sum(service => time_of(blames, service)),
-    traces.sum(trace => work_by(trace, services)),
-    traces.sum(trace => timed(trace).end - timed_with(trace, whole_cuts).end),
+    requests.sum(request => work_by(request.trace, services)),
+    times_with(requests, []).sum() - times_with(requests, whole_cuts).sum(),
   ]
 }
 

@@ -1,30 +1,41 @@
 // The services, in order of how long the selected requests waited for them.
+import fields
 import extra/data_table { Query, Sort }
 import ./dashboard
 import ./figures { ms, share }
-import ./rankings { Rank }
+import ./rankings { Rank, Total, totals }
 import ./service_name { ServiceName }
+
+// A total has nothing in the columns that sort, and the table puts blanks last in both directions.
+// Being among its rows, the totals are in the count that it gives a screen reader.
+data Line { id: Text, rank: Rank? = none, total: Total? = none }
+
+Line is fields.Fields
+
+live lines = dashboard.ranks.map(rank => Line { id: rank.service.name, rank })
+  + totals(dashboard.profile).map(total => Line { id: total.side.name, total })
 
 live most_work = dashboard.ranks.map(row => row.work).max() else 0
 
 pub view RankingPanel() {
   // The table's own order would start each column at the smallest, so it's given this one.
-  var sorts: List<Sort> = [Sort { field: "waited", is_descending: true }]
+  var sorts: List<Sort> = [Sort { field: "rank.waited", is_descending: true }]
   live query = Query { sort: @sorts.map(sort => sort.text()).join(",") }
   live columns = [
-    data_table.column("service", "Service", sortable: false),
-    data_table.column("waited", "Waited"),
-    data_table.column("work", "Work"),
-    data_table.column("gain", "Can save"),
+    data_table.column("rank.service", "Service", sortable: false),
+    data_table.column("rank.waited", "Waited"),
+    data_table.column("rank.work", "Work"),
+    data_table.column("rank.gain", "Can save"),
   ]
-  live table = data_table.table(dashboard.ranks, row => row.service.name, @columns, @query)
+  live table = data_table.table(@lines, line => line.id, @columns, @query)
 
   <section class="panel" aria-label="Service ranking">
     <hgroup>
       <h2>"Who it waits for"</h2>
       <p>
         "Per request, as recorded. Pale is all of a service's work, and solid is what checkout "
-        "waited for. “Can save” is the gain if it took no time. Click a service to speed it up."
+        "waited for. “Can save” is the gain if it took no time, or if all of a total's services "
+        "took none at once. Click a service to speed it up."
       </p>
     </hgroup>
     <data_table.Table
@@ -33,7 +44,6 @@ pub view RankingPanel() {
       class="ranking"
       cards={false}
       empty="No requests are selected."
-      cell={Cell}
     >
       view header(index, column) {
         <data_table.Header
@@ -42,6 +52,14 @@ pub view RankingPanel() {
           column={column}
           on.click={choose_column(edit @sorts, column.field, keeps_others: event.shift)}
         />
+      }
+      view row(index, row) {
+        if row.record.rank is some(rank) {
+          <data_table.TableRow table={@table} index={index} row={row}>
+            view cell(_, field) { <Cell row={rank} field={field}/> }
+          </data_table.TableRow>
+        }
+        if row.record.total is some(total) { <TotalRow index={index} total={total}/> }
       }
     </data_table.Table>
   </section>
@@ -59,11 +77,21 @@ fn choose_column(edit sorts: List<Sort>, field: Str, keeps_others: Bool) {
 
 view Cell(row: Rank, field: Text) {
   match field {
-    "waited" => <strong>{ms(row.waited)}</strong>
-    "work" => <span class="muted">{ms(row.work)}</span>
-    "gain" => "{ms(row.gain)}"
+    "rank.waited" => <strong>{ms(row.waited)}</strong>
+    "rank.work" => <span class="muted">{ms(row.work)}</span>
+    "rank.gain" => "{ms(row.gain)}"
     else => <ServiceBars row={row}/>
   }
+}
+
+// The table's own rows have no row header. ARIA counts rows from 1, and the headings are the first.
+view TotalRow(index: Size, total: Total) {
+  <tr class="total" aria-rowindex={index + 2}>
+    <th scope="row">{total.side.label}</th>
+    <td class="numeric"><strong>{ms(total.waited)}</strong></td>
+    <td class="numeric"><span class="muted">{ms(total.work)}</span></td>
+    <td class="numeric">{ms(total.gain)}</td>
+  </tr>
 }
 
 view ServiceBars(row: Rank) {

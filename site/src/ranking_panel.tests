@@ -1,6 +1,6 @@
 import random
 import test_tabs { BrowserTab, css, open_tab }
-import ./model { mean_text, time_of, timed }
+import ./model { joint_figures, mean_text, sides, time_of, timed }
 import ./replays { Speedup }
 import ./services { Service }
 import ./traffic
@@ -16,9 +16,9 @@ test "a brush ranks the services by the chains of just the brushed requests" {
   order = Service.all.sorted_by(service => -time_of(blames, service))
 
   expect tab.texts(css(".ranking .service-name")) == order.map(service => "{service.label}")
-  expect tab.texts(css(".ranking td:nth-child(2)"))
+  expect tab.texts(css(".ranking tr:not(.total) td:nth-child(2)"))
     == order.map(service => mean_text(time_of(blames, service), slow.size))
-  expect tab.texts(css(".ranking td:nth-child(4)")) == order.map(service => {
+  expect tab.texts(css(".ranking tr:not(.total) td:nth-child(4)")) == order.map(service => {
     instant = Speedup { service, cut: 100 }
     mean_text(
       slow.sum(request => request.trace.duration - timed(request.trace, instant).end),
@@ -73,7 +73,7 @@ test "a click on a column puts the largest first, and another reverses that" {
 const headings: List<Text> = ["Waited", "Work", "Can save"]
 
 fn figures_under(tab: BrowserTab, column: Int) -> List<F64> {
-  tab.texts(css(".ranking td:nth-child({column + 2})"))
+  tab.texts(css(".ranking tr:not(.total) td:nth-child({column + 2})"))
     .map(text => text.replace(" ms", "").to_float() else panic("a figure is a number of ms"))
 }
 
@@ -95,6 +95,7 @@ test "by mouse or keys, any new column has the largest first, and the same one i
 
     shown = figures_under(tab, column)
     expect shown.size == 14
+    expect last_rows(tab) == total_names
     expect shown == if is_descending { shown.sorted().reversed() } else { shown.sorted() }
     expect tab.attribute(css(".ranking th", text: headings[column]), "aria-sort")
       == if is_descending { "descending" } else { "ascending" }
@@ -111,8 +112,10 @@ test "with Shift, a second column settles ties, and has the largest first too" {
   tab.press_in("Work", "shift+enter")
   expect figures_under(tab, 0)[11..] == [0.0, 0.0, 0.0]
   expect names_in(tab)[11..] == ["Recommender", "Email", "Inventory"]
+  expect last_rows(tab) == total_names
   tab.press_in("Work", "shift+enter")
   expect names_in(tab)[11..] == ["Inventory", "Email", "Recommender"]
+  expect last_rows(tab) == total_names
 
   tab.click("Work")
   expect tab.texts(css("th[aria-sort]")) == ["Work"]
@@ -134,7 +137,7 @@ fn fits(tab: BrowserTab) -> Bool {
     (tab.bounding_box(css(".panel:has(.ranking)")), tab.bounding_box(css(".ranking table")))
   panel.x <= table.x
     and table.x + table.width <= panel.x + panel.width
-    and not tab.overflows_horizontally(css("html, .ranking, .ranking :is(td, button)"))
+    and not tab.overflows_horizontally(css("html, .ranking, .ranking :is(td, button), .total th"))
 }
 
 test "the ranking shows whole in a window of any width, however it's selected and sorted" {
@@ -157,4 +160,129 @@ test "the ranking shows whole in a window of any width, however it's selected an
   })
 
   expect misfits == []
+}
+
+const total_names: List<Text> = ["In the shop", "Outside the shop"]
+
+fn last_rows(tab: BrowserTab) -> List<Text> {
+  tab.texts(css(".ranking tbody tr:nth-child(n + 15) > :first-child"))
+}
+
+// Returns the shop's three figures and then those for outside, without their unit.
+fn totals_in(tab: BrowserTab) -> List<Text> {
+  tab.texts(css(".total td")).map(text => text.replace(" ms", ""))
+}
+
+test "the totals' waits make up the average, and the findings still name services" {
+  tab = open_tab("/")
+  expect last_rows(tab) == total_names
+  shown = totals_in(tab)
+  expect [shown[0], shown[3], shown[1], shown[4]] == ["252.4", "196.7", "966.9", "354.8"]
+  expect tab.texts(css(".percentiles dd"))[1] == "449.1 ms"
+  expect tab.texts(css(".finding .service-name")) == ["Recommender", "Database"]
+}
+
+test "the totals follow the release" {
+  set_time_limit(120s)
+  tab = open_tab("/")
+  tab.click(css(".release", showing: "v4.2"))
+  expect totals_in(tab)[0] == "222.4" and totals_in(tab)[3..] == ["227.6", "394.4", "99.7"]
+  tab.click(css(".release", showing: "v4.3"))
+  expect totals_in(tab)[0] == "366.7" and totals_in(tab)[3..] == ["126.8", "394.4", "40.7"]
+}
+
+test "the totals follow the brush, and not the plan or the slider" {
+  set_time_limit(120s)
+  tab = open_tab("/")
+  tab.click(css(".release", showing: "v4.0"))
+  tab.type("Shortest duration in ms", "440")
+  tab.type("Longest duration in ms", "450")
+  expect tab.texts(css("#selection")) == ["14 of 400 requests, 440 to 450 ms"]
+  recorded: List<Text> = ["109.9", "950.9", "109.9", "335.4", "440.1", "170.9"]
+  expect totals_in(tab) == recorded
+
+  tab.click("Speed up Bank, outside the shop")
+  tab.click("Add to plan")
+  expect tab.texts(css(".legend .after")) == ["Bank cut 50%"]
+  expect totals_in(tab) == recorded
+  tab.click("Speed up Checkout")
+  tab.type("Cut its time by", "100")
+  expect tab.texts(css(".legend .after")) == ["2 cuts"]
+  expect totals_in(tab) == recorded
+}
+
+test "a total's “Can save” is a replay with all of its services cut, and not its rows' sum" {
+  set_time_limit(120s)
+  tab = open_tab("/")
+  tab.type("Shortest duration in ms", "700")
+  slow = traffic.invent(1).filter(request => request.trace.duration >= 7000)
+  exact = sides.flat_map(services => joint_figures(slow, services))
+  expect tab.texts(css(".total td")).map(text => text.replace(",", ""))
+    == exact.map(total => mean_text(total, slow.size))
+
+  // These requests tell the two apart.
+  expect F64(exact[2] + exact[5]) / F64(10 * slow.size) > figures_under(tab, 2).sum() + 10.0
+}
+
+test "the totals stay last in either direction, and can't be chosen" {
+  set_time_limit(120s)
+  tab = open_tab("/")
+  tab.click("Work")
+  expect names_in(tab)[0] == "Recommender" and last_rows(tab) == total_names
+  tab.click("Work")
+  expect names_in(tab)[13] == "Recommender" and last_rows(tab) == total_names
+
+  for name in total_names {
+    tab.click(css(".total th", text: name))
+    expect tab.value("Service to speed up") == "database" and tab.value("Cut its time by") == "0"
+  }
+
+  expect tab.count(css(".total :is(button, [tabindex], .bar)")) == 0
+}
+
+test "the totals go with an empty selection, and follow new traffic" {
+  set_time_limit(120s)
+  tab = open_tab("/")
+  tab.type("Longest duration in ms", "100")
+  expect total_names.all(name => not tab.is_visible(name))
+  tab.click("Clear brush")
+  expect total_names.all(name => tab.is_visible(name))
+  tab.click("Invent new traffic")
+  expect totals_in(tab)[0] == "248.7" and totals_in(tab)[3..] == ["192.5", "346.6", "79.6"]
+}
+
+test "a screen reader has each total as a row of the table, with a row header" {
+  tab = open_tab("/")
+  expect tab.texts(css(".ranking thead th[scope=col]")) == ["Service"] + headings
+  expect tab.texts(css(".ranking tbody th[scope=row]:first-child")) == total_names
+  expect tab.count(css(".ranking tbody th ~ td")) == 2 * headings.size
+  expect tab.attribute(css(".ranking table"), "aria-rowcount") == "17"
+  expect [14, 15, 16].map(
+    at => tab.attribute(css(".ranking tbody tr:nth-child({at})"), "aria-rowindex") else "none"
+  ) == ["15", "16", "17"]
+}
+
+test "the totals show whole, with each figure on one line under its heading" {
+  set_time_limit(120s)
+  tab = open_tab("/")
+  tab.click("Slow tail")
+  expect totals_in(tab)[1] == "1,158.5" and totals_in(tab)[3..] == ["351.6", "529.1", "238.7"]
+
+  for width in [320, 900, 1440] {
+    tab.resize(width, 900)
+    expect fits(tab)
+    columns = tab.bounding_boxes(css(".ranking thead th"))
+    cells = tab.bounding_boxes(css(".total > *"))
+    expect cells.size == 2 * columns.size
+    for at, cell in cells {
+      column = columns[at % columns.size]
+      expect (cell.x - column.x).abs() < 0.5 and (cell.width - column.width).abs() < 0.5
+    }
+
+    // The longest figure ends where those above it do, and is no taller.
+    works = tab.bounding_boxes(css(".ranking td:nth-child(3) > span"))
+    (first, shop) = (works[0], works[14])
+    expect (shop.x + shop.width - first.x - first.width).abs() < 0.5
+    expect (shop.height - first.height).abs() < 0.5
+  }
 }

@@ -47,6 +47,8 @@ pub fn rank(profile: Profile) -> List<Rank> {
 // The same three averages, for all of one side's services together.
 pub data Total { side: Side, waited: Int, work: Int, gain: Int }
 
+pub Total is fields.Fields
+
 pub fn totals(profile: Profile) -> List<Total> {
   claim result.map(total => total.side)
     == if profile.requests == 0 { [] } else { [:shop, :outside] }

@@ -45,12 +45,12 @@ test "a total is rounded once, and isn't the sum of its rounded rows" {
 }
 
 test "the totals are those that the timestamps give" (first: Sketch, rest: List<Sketch>) {
-  traces = ([first] + rest).map(sketch => sketch.call())
-  shown = totals(profile_of(numbered(traces)))
+  requests = numbered(([first] + rest).map(sketch => sketch.call()))
+  shown = totals(profile_of(requests))
   expect shown.size == 2
   for at, total in shown {
-    expect joint_figures(traces, sides[at])
-        .map(exact => (2 * exact + traces.size) / (2 * traces.size))
+    expect joint_figures(requests, sides[at])
+        .map(exact => (2 * exact + requests.size) / (2 * requests.size))
       == [total.waited, total.work, total.gain]
   }
 }
