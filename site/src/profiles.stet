@@ -1,7 +1,9 @@
 // Adds up where the time of some requests went, service by service.
 import ./chains { critical_chain, waited_for, waited_for_in_step, time_in }
 import ./replays { Speedup, instant, replayed_duration, saved_by }
-import ./savings { never_slower, saves_at_most_its_share }
+import ./savings {
+  deeper_is_no_worse, never_slower, saves_at_most_its_share, side_saves_at_most_its_wait, side_wait,
+}
 import ./services { Service, Side }
 import ./traces { Call, Step }
 
@@ -26,6 +28,9 @@ pub type Profile {
   claim @waited.sum() == @duration
   // Nobody is promised more than they were waited for, or waited for longer than they worked.
   claim every at in 0..service_count { 0 <= @gain[at] <= @waited[at] <= @busy[at] }
+  // Nor is a side, though it can save at least what any one of its services can.
+  claim every side: Side { @side_gain[Int(side)] <= side_sum(@waited, side) }
+  claim every service: Service { @gain[Int(service)] <= @side_gain[Int(service.side())] }
   claim @requests >= 0
 
 pub fn Profile.empty() -> Profile {
@@ -54,6 +59,17 @@ pub fn Profile.new(trace: Call) -> Profile {
     waits_only_for_work(trace, service)
   }
 
+  prove every side: Side { saved_by(trace, instant(side)) <= side_wait(trace, side) } by {
+    side_saves_at_most_its_wait(trace, side)
+  }
+
+  prove every service: Service {
+    saved_by(trace, Speedup { service, cut: 100 }.alone())
+      <= saved_by(trace, instant(service.side()))
+  } by {
+    deeper_is_no_worse(trace, Speedup { service, cut: 100 }.alone(), instant(service.side()))
+  }
+
   var busy = zeros()
   add_work(edit busy, trace)
   gain = Service.all.map(service => {
@@ -61,7 +77,16 @@ pub fn Profile.new(trace: Call) -> Profile {
   })
 
   side_gain = Side.all.map(side => trace.duration - replayed_duration(trace, instant(side)))
-  Profile { requests: 1, duration: trace.duration, waited: waits(trace), busy, gain, side_gain }
+  waited = waits(trace)
+  prove every side: Side { side_sum(waited, side) == side_wait(trace, side) } by {
+    sum_same(
+      Service.all,
+      service => if service.side() == side { waited[Int(service)] } else { 0 },
+      service => if service.side() == side { waited_for(trace, service) } else { 0 },
+    )
+  }
+
+  Profile { requests: 1, duration: trace.duration, waited, busy, gain, side_gain }
 }
 
 pub fn Profile.plus(self, other: Profile) -> Profile {
@@ -76,10 +101,12 @@ pub fn Profile.plus(self, other: Profile) -> Profile {
     result.joint_gain(side) == @joint_gain(side) + other.joint_gain(side)
   }
 
+  waited = add_each(@waited, other.waited)
+  proof side_sums_add(waited, @waited, other.waited)
   Profile {
     requests: @requests + other.requests,
     duration: @duration + other.duration,
-    waited: add_each(@waited, other.waited),
+    waited,
     busy: add_each(@busy, other.busy),
     gain: add_each(@gain, other.gain),
     side_gain: add_each(@side_gain, other.side_gain),
@@ -91,17 +118,44 @@ pub fn Profile.work_of(self, service: Service) -> Int { @busy[Int(service)] }
 pub fn Profile.best_gain(self, service: Service) -> Int { @gain[Int(service)] }
 
 pub fn Profile.joint_wait(self, side: Side) -> Int {
+  claim result == side_sum(@waited, side)
+
   Service.all.sum(service => if service.side() == side { @waited_on(service) } else { 0 })
 }
 
 pub fn Profile.joint_work(self, side: Side) -> Int {
+  claim result == side_sum(@busy, side)
+
   Service.all.sum(service => if service.side() == side { @work_of(service) } else { 0 })
 }
 
 pub fn Profile.joint_gain(self, side: Side) -> Int { @side_gain[Int(side)] }
 
+spec fn side_sum(totals: [Int], side: Side) -> Int {
+  require totals.size == service_count
+
+  Service.all.sum(service => if service.side() == side { totals[Int(service)] } else { 0 })
+}
+
+proof fn side_sums_add(both: [Int], left: [Int], right: [Int]) {
+  require both.size == service_count and left.size == service_count and right.size == service_count
+  require every at in 0..service_count { both[at] == left[at] + right[at] }
+  claim every side: Side {
+    side_sum(both, side) == side_sum(left, side) + side_sum(right, side)
+  }
+}
+
 pub proof fn waits_add_up(profile: Profile) {
   claim Service.all.sum(service => profile.waited_on(service)) == profile.duration
+}
+
+// Every service is in just one total: Bank and Carrier outside, and all of the rest in the shop.
+pub proof fn sides_add_up(profile: Profile) {
+  claim profile.joint_wait(:outside) == profile.waited_on(:bank) + profile.waited_on(:carrier)
+  claim profile.joint_wait(:shop) + profile.joint_wait(:outside) == profile.duration
+  claim profile.joint_work(:outside) == profile.work_of(:bank) + profile.work_of(:carrier)
+  claim profile.joint_work(:shop) + profile.joint_work(:outside)
+    == Service.all.sum(service => profile.work_of(service))
 }
 
 // Returns each service's time on the trace's critical chain.

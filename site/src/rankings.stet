@@ -60,6 +60,8 @@ pub fn totals(profile: Profile) -> List<Total> {
       and is_average(total.gain, profile.joint_gain(total.side), profile.requests)
   }
 
+  claim every total in result { 0 <= total.gain <= total.waited <= total.work }
+
   if profile.requests == 0 { return [] }
   Side.all.map(side => Total {
     side,

@@ -1,8 +1,8 @@
 // What speedups can and can't save, proved for every trace. Nothing here runs.
 import ./chains { waited_for, waited_for_in_step }
 import ./profiles { work_in, work_in_step }
-import ./replays { Cuts, Speedup, call_time, is_replay, longest, no_cuts, step_time }
-import ./services { Operation, Service }
+import ./replays { Cuts, Speedup, call_time, instant, is_replay, longest, no_cuts, step_time }
+import ./services { Operation, Service, Side }
 import ./traces { Call, Step, Ticks, slowest }
 
 // However fast a service gets, a wait can't end before a parallel call that it wasn't holding up.
@@ -145,6 +145,50 @@ pub proof fn leaves_its_wait(replayed: Call, call: Call, cuts: Cuts, service: Se
       prove slowest(replays) == slowest_left(calls, cuts)
     }
   }
+}
+
+// Even all of a side's services at once save no more than the request waited for them.
+pub proof fn side_saves_at_most_its_wait(call: Call, side: Side) {
+  claim call.duration - call_time(call, instant(side)) <= side_wait(call, side)
+
+  (owner, cuts) = (call.operation.service, instant(side))
+  prove every step in call.steps {
+    step.duration() - step_time(step, owner, cuts) <= side_wait_in_step(step, owner, side)
+  } by {
+    if step is :wait(calls) and slowest(calls) is some(at) {
+      side_saves_at_most_its_wait(calls[at], side)
+    }
+  }
+
+  prove every count in 0..=call.steps.size {
+    steps = call.steps[..count]
+    steps.sum(step => step.duration()) - steps.sum(step => step_time(step, owner, cuts))
+      <= steps.sum(step => side_wait_in_step(step, owner, side))
+  }
+
+  sum_by_rows_or_columns(
+    call.steps,
+    Service.all,
+    (step, service) => if service.side() == side {
+      waited_for_in_step(step, owner, service)
+    } else {
+      0
+    },
+    step => side_wait_in_step(step, owner, side),
+    service => if service.side() == side { waited_for(call, service) } else { 0 },
+  )
+}
+
+pub spec fn side_wait(call: Call, side: Side) -> Int {
+  Service.all.sum(service => if service.side() == side { waited_for(call, service) } else { 0 })
+}
+
+spec fn side_wait_in_step(step: Step, owner: Service, side: Side) -> Int {
+  Service.all.sum(service => if service.side() == side {
+    waited_for_in_step(step, owner, service)
+  } else {
+    0
+  })
 }
 
 // With no cuts, a request takes as long as it did.
