@@ -11,7 +11,8 @@ const service_count = Service.all.size
 
 // Each list has a total for each service. `waited` is its time on critical chains, `busy` is all
 // of its work, and `gain` is what would be saved if its work took no time at all.
-// `side_gain` is that for all of a side's services at once, which can't be found from their gains.
+// `side_gain` instead has one for each side: the gain if all of its services took none at once,
+// which can't be found from their own gains.
 pub type Profile {
   pub readonly requests: Int,
   pub readonly duration: Int,
@@ -28,7 +29,7 @@ pub type Profile {
   claim @waited.sum() == @duration
   // Nobody is promised more than they were waited for, or waited for longer than they worked.
   claim every at in 0..service_count { 0 <= @gain[at] <= @waited[at] <= @busy[at] }
-  // Nor is a side, though it can save at least what any one of its services can.
+  // A side is promised no more than its wait, and no less than any one of its services is.
   claim every side: Side { @side_gain[Int(side)] <= side_sum(@waited, side) }
   claim every service: Service { @gain[Int(service)] <= @side_gain[Int(service.side())] }
   claim @requests >= 0
@@ -101,12 +102,10 @@ pub fn Profile.plus(self, other: Profile) -> Profile {
     result.joint_gain(side) == @joint_gain(side) + other.joint_gain(side)
   }
 
-  waited = add_each(@waited, other.waited)
-  proof side_sums_add(waited, @waited, other.waited)
   Profile {
     requests: @requests + other.requests,
     duration: @duration + other.duration,
-    waited,
+    waited: add_each(@waited, other.waited),
     busy: add_each(@busy, other.busy),
     gain: add_each(@gain, other.gain),
     side_gain: add_each(@side_gain, other.side_gain),
@@ -124,25 +123,21 @@ pub fn Profile.joint_wait(self, side: Side) -> Int {
 }
 
 pub fn Profile.joint_work(self, side: Side) -> Int {
-  claim result == side_sum(@busy, side)
+  claim result == side_sum(@busy, side) and result >= side_sum(@waited, side)
 
   Service.all.sum(service => if service.side() == side { @work_of(service) } else { 0 })
 }
 
-pub fn Profile.joint_gain(self, side: Side) -> Int { @side_gain[Int(side)] }
+pub fn Profile.joint_gain(self, side: Side) -> Int {
+  claim result >= 0
+
+  @side_gain[Int(side)]
+}
 
 spec fn side_sum(totals: [Int], side: Side) -> Int {
   require totals.size == service_count
 
   Service.all.sum(service => if service.side() == side { totals[Int(service)] } else { 0 })
-}
-
-proof fn side_sums_add(both: [Int], left: [Int], right: [Int]) {
-  require both.size == service_count and left.size == service_count and right.size == service_count
-  require every at in 0..service_count { both[at] == left[at] + right[at] }
-  claim every side: Side {
-    side_sum(both, side) == side_sum(left, side) + side_sum(right, side)
-  }
 }
 
 pub proof fn waits_add_up(profile: Profile) {

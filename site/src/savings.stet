@@ -46,13 +46,6 @@ proof fn adds_at_most_its_wait(call: Call, others: Cuts, speedup: Speedup) {
       adds_at_most_its_wait(calls[at], others, speedup)
     }
   }
-
-  prove every count in 0..=call.steps.size {
-    steps = call.steps[..count]
-    steps.sum(step => step_time(step, owner, others))
-        - steps.sum(step => step_time(step, owner, cuts))
-      <= steps.sum(step => wait_left_in_step(step, owner, others, speedup.service))
-  }
 }
 
 // Nobody is promised more than their cut of the time that the request waited for them. So a service
@@ -160,12 +153,7 @@ pub proof fn side_saves_at_most_its_wait(call: Call, side: Side) {
     }
   }
 
-  prove every count in 0..=call.steps.size {
-    steps = call.steps[..count]
-    steps.sum(step => step.duration()) - steps.sum(step => step_time(step, owner, cuts))
-      <= steps.sum(step => side_wait_in_step(step, owner, side))
-  }
-
+  // The side's wait is the same whether it's added up step by step or service by service.
   sum_by_rows_or_columns(
     call.steps,
     Service.all,
