@@ -11,6 +11,7 @@ A tracing dashboard that adds up only the calls that held up each request, and e
 
 - **Select requests.** Click a release, and drag across the histogram or move the thumbs under it. Drag the brush to slide it, click outside it to clear it, or press Escape to give up a drag. A press that moves under 4 pixels is a click. The service ranking and the merged call tree follow.
 - **Sort the ranking.** Choosing a new column puts the largest first, and choosing it again reverses that. Rows that tie keep the longer wait first, unless you choose another column with Shift held to settle them.
+- **See how much is the shop's.** The ranking's last two rows total the shop's services and the outside ones.
 - **Speed up a service.** Click it in the ranking, and move the slider. The selected traces are replayed into the histogram, and the side panel shows where the gain levels off and who takes over.
 - **Plan several speedups.** Press "Add to plan" to keep a cut, and go on to another service, or to one that "Try next" suggests. Each row of the plan has buttons to move or remove it, and its name chooses that service.
 - **Watch one request.** The last panel draws a trace with its critical chain, which jumps to another call as the slider moves. To see how long a piece took, point at it, or Tab to the chain and use the arrow keys.
@@ -65,6 +66,9 @@ These hold for every trace, every selection and every plan. The files are in sit
 | A service's total wait is the sum of its time on the requests' chains, and those totals add up to the requests' durations. "Work" is all of its own work, waited for or not. | profiles.stet, requests.stet |
 | "Can save" is what replaying the selected requests with a cut of 100% saves. | profiles.stet, requests.stet |
 | Unless nothing is selected, the ranking has one row for each service, with the averages of those three totals and the longest wait first. "Can save" is never more than "Waited", nor "Waited" more than "Work". The waits add up to the average request, to within 0.05 ms a row. | rankings.stet |
+| Every service is in just one total, with Bank and Carrier outside. A total's wait and work are the sums of its services', and before rounding the two waits sum exactly to the selected requests' durations. | services.stet, profiles.stet, requests.stet |
+| A total's "Can save" is what replaying the selected requests with a cut of 100% to all of its services saves. It's no less than any one of them can save. | requests.stet, replays.stet, profiles.stet |
+| Unless nothing is selected, there's a total for the shop and then one for outside, with each figure rounded once. Its "Can save" is never more than its "Waited", nor that more than its "Work". | rankings.stet |
 | "Does the most work" and "Best one to speed up" never name an outside service. They are the rows of the shop's services with the most "Work" and the most "Can save". | rankings.stet |
 | The merged tree's solid parts lie end to end and make up the whole request, and give each service the same total wait as the ranking. | merging.stet, requests.stet |
 | Each node of that tree has one row, with the node's figures. Its wait is its own work plus its children's waits, and no two of its children are the same operation. | merging.stet |
@@ -91,12 +95,13 @@ These hold for every trace, every selection and every plan. The files are in sit
 - That a plan of fourteen rows shows whole from 320 pixels up, which is tried at 20 widths, and that the legend is clear of the plot.
 - The order of "How the wait moves", and that it names no service twice.
 - Which service a finding names in a tie, and the order that the ranking's headings give.
+- That the totals stay last in any sort, can't be chosen, ignore the slider and the plan, and line up under the headings. Their row headers are checked in the markup, and not with a screen reader.
 - That the ranking shows whole, with no sideways scrolling, from 320 pixels up. It's tried at 57 widths.
 - That the invented traffic puts the bank's and the carriers' time in their own calls.
 - That a release changes only the work that its card names, which is tried on generated seeds.
 - The rest of the invented traffic, the gestures and keys, folding, how figures are written, and all that's drawn.
 
-The page tests read back the figures and measure the bars. They compare them with model.tests, which finds chains in another way, from timestamps alone. Chains, merged trees, a plan's figures and the gains in "Try next" are also compared with it on generated traces.
+The page tests read back the figures and measure the bars. They compare them with model.tests, which finds chains in another way, from timestamps alone. Chains, merged trees, the ranking's totals, a plan's figures and the gains in "Try next" are also compared with it on generated traces.
 
 ### Checked as it runs
 
@@ -116,6 +121,7 @@ The page panics, and shows no wrong figure, if a cache of replays is given reque
 
 The ranking and the plan are extra/data_table, both call trees are extra/tree_view, and the thumbs are widgets/range_slider. It also uses the starter's look, tooltips, list_keys and icons. There's no part for charts, so those are drawn by hand. These might have fitted:
 
+- data_table's groups, for the ranking's totals. A group's subtotal heads its own rows, and these totals go under one sorted list. They're rows of the table, drawn by hand so that each has a row header.
 - widgets/tabs, for the releases. They filter several panels and don't switch one, so they're toggle buttons.
 - extra/sortable, for the plan's rows. Its guide says that it doesn't suit a table, and these rows have columns of figures, so each has buttons to move it up or down.
 - extra/panes, for the layout. Its panes fill a fixed parent, and these panels scroll with the page and stack on a phone.
