@@ -45,52 +45,69 @@ In the merged tree, "Waited" is per request and "Each call" is per call. So a ro
 
 ### Proved
 
-These hold for every trace, every selection and every plan. The files are in site/src.
+These hold for every trace, every selection and every plan, within the limits under "Where the proofs stop". Sums are exact before they're rounded for the screen. The files are in site/src.
 
-| Rule | Where |
+| One request | Where |
 |-|-|
 | A chain's pieces add up exactly to the request's duration, as recorded or under any cuts. They lie inside the request, and no two overlap. | chains.stet |
 | A wait lasts as long as its slowest call, and only that call is blamed for it. A tie goes to the first. | traces.stet, chains.stet |
 | The solid pieces in the close-up's rows add up to the request's duration too. | timelines.stet |
-| A replay has the same calls and steps in the same order. All of a service's own work is cut once, by that service's one cut, even in a call that nobody waits for. A service with no cut keeps all of its work. | replays.stet, savings.stet |
-| A replay takes just the time that the shrunk work gives, with each wait ending when its slowest call now does. | replays.stet |
-| No speedup ends a wait before a parallel call that the service wasn't holding up. On top of any other cuts, that goes by the call's chain and duration once those are made. | savings.stet |
-| A cut of n% saves at most n% of the service's time on the chain, so a service that's off the chain saves nothing. On top of cuts to other services, that's its time on the chain that they leave. | savings.stet |
+
+| Speedups | Where |
+|-|-|
+| A replay has the same calls and steps in the same order. It cuts all of a service's own work just once, even in a call that nobody waits for. A service with no cut keeps all of its work. | replays.stet, savings.stet |
+| A replay takes just as long as its shortened steps do, with each wait ending when its slowest call now does. | replays.stet |
+| A cut never ends a wait before a parallel call that its service wasn't holding up. That holds on top of any other cuts too, for the parallel call as they leave it. | savings.stet |
+| A cut of n% saves at most n% of the service's time on the chain, so a service that's off the chain saves nothing. If other services are cut too, that's the chain after their cuts. | savings.stet |
 | Adding or deepening a cut never slows a request, whatever else is cut. | savings.stet |
-| A plan has at most one row for a service, and none at 0%. Its cuts are just those of its rows. Keeping, moving or removing a row leaves the others as they were, and in order. | plans.stet |
-| A row's "Alone", "Adds" and 95th percentile are those of replaying the selected requests, though they're read from a cache. Before rounding, no "Adds" is below nothing, and they sum exactly to the total. That's what replaying the whole plan saves, in any order of its rows. | payoffs.stet, timings.stet |
-| "Try next" weighs just the shop's services that have no kept cut, each by what halving it gains on top of the kept cuts. It lists the three largest gains above 0.0 ms, or as many as there are, largest first and with ties in the services' fixed order. | suggestions.stet |
-| Time in "Bank approve" or "Carrier quote" is never counted as the own work of one of the shop's services, and no cut to one of those shortens it. Only those two calls are an outside service's. | savings.stet, services.stet |
+| Only "Bank approve" and "Carrier quote" are outside the shop. Their time never counts as a shop service's own work, and no cut to a shop service shortens them. | savings.stet, services.stet |
+| Each point of the gain curve is what replaying the selected requests with that cut saves, on top of the other cuts. With no other cuts, it ends at "Can save". | forecasts.stet |
+| The curve never falls, or rises above its straight line. That line ends at the service's wait once the other cuts are made. | forecasts.stet, savings.stet |
+| "How the wait moves" works out each service's time on the replayed chains less that on the recorded ones. It misses no change, and the changes add up to the change in duration. | forecasts.stet |
+
+| The plan | Where |
+|-|-|
+| A plan has at most one row for a service, and none at 0%. It makes just the cuts in its rows. Keeping, moving or removing a row leaves the others as they were, and in order. | plans.stet |
+| A row's "Alone", "Adds" and 95th percentile are those of replaying the selected requests. | payoffs.stet, timings.stet |
+| No "Adds" is negative, and they sum to the plan's total. That total is what replaying the whole plan saves, in any order of its rows. | payoffs.stet |
+| "Try next" weighs just the shop's services that aren't in the plan, each by what halving it gains on top of the plan. | suggestions.stet |
+| It lists three gains above 0.0 ms, or as many as there are, largest first and with ties in the services' fixed order. None that it leaves out is larger. That the three are different services is only tested. | suggestions.stet |
+
+| The ranking and the merged tree | Where |
+|-|-|
+| A service's "Waited" is its time on the selected requests' chains, and those times add up to the requests' durations. Its "Work" is all of its own work, waited for or not. | profiles.stet, requests.stet |
+| A service's "Can save" is what replaying the selected requests with a cut of 100% to it saves. | profiles.stet, requests.stet |
+| Every service is in just one total, with Bank and Carrier outside. A total's "Waited" and "Work" are the sums of its services', and the two waits sum to the selected requests' durations. | services.stet, profiles.stet, requests.stet |
+| A total's "Can save" is what a cut of 100% to all of its services at once saves. It's no less than any one of them can save. | requests.stet, replays.stet, profiles.stet |
+| Unless nothing is selected, the ranking has one row for each service, with the longest wait first. There's also a total for the shop, and then one for outside. | rankings.stet |
+| Each of the ranking's figures is an average per request, and is rounded once. The services' waits add up to the average request, to within 0.05 ms a row. | rankings.stet |
+| For a service or a total, "Can save" is never more than "Waited", nor "Waited" more than "Work". | rankings.stet |
+| "Does the most work" and "Best one to speed up" name the shop's services with the most "Work" and the most "Can save", and never an outside one. | rankings.stet |
+| The merged tree's solid parts lie end to end and make up the whole request. They give each service the same wait as the ranking does. | merging.stet, requests.stet |
+| In that tree, a call's wait is its solid part plus the waits of the calls that it makes. No operation is listed twice under one caller. | merging.stet |
+
+| Selecting and counting | Where |
+|-|-|
 | A selection has all of the requests of its release and its range of durations, once each, and no others. | selections.stet |
 | A new brush covers the bars at both ends of the drag. One that slides keeps its width, and follows the drag until it meets an end. | selections.stet |
-| A service's total wait is the sum of its time on the requests' chains, and those totals add up to the requests' durations. "Work" is all of its own work, waited for or not. | profiles.stet, requests.stet |
-| "Can save" is what replaying the selected requests with a cut of 100% saves. | profiles.stet, requests.stet |
-| Unless nothing is selected, the ranking has one row for each service, with the averages of those three totals and the longest wait first. "Can save" is never more than "Waited", nor "Waited" more than "Work". The waits add up to the average request, to within 0.05 ms a row. | rankings.stet |
-| Every service is in just one total, with Bank and Carrier outside. A total's wait and work are the sums of its services', and before rounding the two waits sum exactly to the selected requests' durations. | services.stet, profiles.stet, requests.stet |
-| A total's "Can save" is what replaying the selected requests with a cut of 100% to all of its services saves. It's no less than any one of them can save. | requests.stet, replays.stet, profiles.stet |
-| Unless nothing is selected, there's a total for the shop and then one for outside, with each figure rounded once. Its "Can save" is never more than its "Waited", nor that more than its "Work". | rankings.stet |
-| "Does the most work" and "Best one to speed up" never name an outside service. They are the rows of the shop's services with the most "Work" and the most "Can save". | rankings.stet |
-| The merged tree's solid parts lie end to end and make up the whole request, and give each service the same total wait as the ranking. | merging.stet, requests.stet |
-| Each node of that tree has one row, with the node's figures. Its wait is its own work plus its children's waits, and no two of its children are the same operation. | merging.stet |
-| Each point of the gain curve is what that cut saves the selected requests on top of the other cuts, though it's read from a cache. So it agrees with the replayed durations, and with no other cuts it ends at "Can save". It never falls, or rises above the straight line, which ends at the service's wait once the other cuts are made. | forecasts.stet, savings.stet |
-| "How the wait moves" is each service's time on the replayed chains less that on the recorded ones. No service whose wait changes is left out of the list, and the changes add up to the change in duration. | forecasts.stet |
-| The histogram counts each duration that it's given in just one bar, the one whose range has it. | histograms.stet |
-| An average is the nearest tenth of a millisecond. The median, the 95th percentile and the request that's picked for the close-up go by the nearest rank. | histograms.stet, selections.stet |
+| The histogram counts each duration in just one bar, the one whose range has it. | histograms.stet |
+| An average is rounded to the nearest tenth of a millisecond. The median, the 95th percentile and the request that's picked for the close-up go by the nearest rank. | histograms.stet, selections.stet |
 | The invented requests are numbered from 1, and each is a call to place an order. | traffic.stet |
 
 ### Where the proofs stop
 
-- They end at the values that the views are given. Nothing proves that a view passes on the right selection and cuts, or draws the answer. The views also do a little of their own: they subtract two totals for "saved per request", round the plan's totals to averages, pick the curve's caption, and hide a change in wait that rounds to nothing.
-- The proofs of the curve, the plan's figures and "Try next" are for a selection out of the requests that their caches were made from. A cache of other traffic would give wrong figures without a panic, and only tests show that the page renews them.
-- The tree's proofs fix each service's total, but not which of that service's rows gets it.
-- The chain's proofs fix each service's total, but not the order of its pieces, or which call the close-up says is on the chain.
+- The proofs cover working the figures out, and not showing them. Nothing proves that a panel asks about the right selection and cuts, or draws the answer.
+- The panels do a little unproved work of their own. They subtract two totals for "saved per request", and turn totals into averages for the plan, the merged tree and the side panel. They also pick the curve's caption, and hide a change in wait that rounds to nothing.
+- The curve, the plan's figures and "Try next" read their replays from caches. They're proved right for the traffic that the caches were made from. That the page renews them for new traffic is only tested, and a stale one would give wrong figures with no warning.
+- The chain and both trees are proved by their sums. The order of a chain's pieces, which row gets a piece, and which call the close-up says is on the chain are only tested.
 - The solid parts of a tree add up with every row open. A folded call hides those below it.
-- They're about calls that return, and don't rule out an overflow or a trace that's too deep for the stack.
+- The proofs don't rule out a panic, as from an overflow or a trace that's too deep for the stack.
 
 ### Only tested
 
-- In the merged tree: which row a call goes to, how the rows nest, the "Each call" column, and the calls per request.
-- In the close-up: when each call and each piece begins, which row a solid piece is in, and time to spare. That's tested by slowing a call by just that much, and then by a tenth of a millisecond more.
+- That both trees show every call, even one that nobody waits for.
+- In the merged tree: how the rows nest, the "Each call" column, and the calls per request.
+- In the close-up: when each call and each piece begins, how long each call takes, and time to spare. The last is tested by slowing a call by just that much, and then by a tenth of a millisecond more.
 - What the slider does as a service is chosen or a row is removed, that its cut is replayed in place of the planned one, and how a label names the cuts.
 - That a plan of fourteen rows shows whole from 320 pixels up, which is tried at 20 widths, and that the legend is clear of the plot.
 - The order of "How the wait moves", and that it names no service twice.
