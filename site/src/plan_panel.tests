@@ -1,4 +1,5 @@
 import test_tabs { BrowserTab, css, open_tab }
+import ./fitting { open_with }
 import ./planning { add_to_plan, open_with_pair, try_cut }
 import ./services { Service }
 
@@ -187,4 +188,37 @@ test "a plan of all fourteen services leaves nothing, and shows whole at any wid
     tab.resize(width, 700)
     expect fits(tab)
   }
+}
+
+// The button has to be what's at that point, or `finger_down` fails.
+fn tap_middle(tab: BrowserTab, button: Str) {
+  box = tab.bounding_box(button)
+  tab.finger_down(button, box.width / 2.0, box.height / 2.0)
+  tab.finger_up()
+}
+
+test "on a narrow phone, a tap on the middle of “Move up” moves its row" {
+  set_time_limit(120s)
+  tab = open_with(:finger)
+  tab.resize(320, 700)
+  add_to_plan(tab, "Bank", 50)
+  add_to_plan(tab, "Fraud", 50)
+  tap_middle(tab, "Move Fraud up")
+  expect figures(tab) == ["Fraud (17.5, 17.5, 689.7)", "Bank (45.8, 72.1, 578.9)"]
+  expect total(tab) == ["89.5 ms"]
+}
+
+test "on a touch screen, a plan of fourteen rows shows its buttons, and a tap removes a row" {
+  set_time_limit(240s)
+  tab = open_with(:finger)
+  for service in Service.all { add_to_plan(tab, service.label, 100) }
+  misfits = [320, 360, 640, 900, 1240, 1440].filter(width => {
+    tab.resize(width, 700)
+    not fits(tab)
+  })
+
+  expect misfits == []
+  tab.resize(900, 700)
+  tap_middle(tab, "Remove Carrier")
+  expect (figures(tab).size, total(tab)) == (13, ["339.5 ms"])
 }
