@@ -1,5 +1,5 @@
 import test_tabs { BrowserTab, css, open_tab }
-import ./fitting { open_with }
+import ./fitting { Pointer, holds, misfit_widths, open_with, select_longest_figures }
 import ./planning { add_to_plan, open_with_pair, try_cut }
 import ./services { Service }
 
@@ -221,4 +221,35 @@ test "on a touch screen, a plan of fourteen rows shows its buttons, and a tap re
   tab.resize(900, 700)
   tap_middle(tab, "Remove Carrier")
   expect (figures(tab).size, total(tab)) == (13, ["339.5 ms"])
+}
+
+// Whether each row's three buttons are inside their own cell, and at least `side` pixels square.
+fn has_whole_buttons(tab: BrowserTab, side: F64) -> Bool {
+  cells = tab.bounding_boxes(css(".plan td:last-child"))
+  buttons = tab.bounding_boxes(css(".plan td:last-child button"))
+  for at, button in buttons {
+    if not holds(cells[at / 3], button) or min(button.width, button.height) < side { return false }
+  }
+
+  buttons.size == 3 * cells.size
+}
+
+test "by mouse or by finger, the plan's longest figures and its buttons show whole at any width" {
+  set_time_limit(480s)
+  (pointer, side) = each((Pointer.mouse, 26.0), (Pointer.finger, 36.0))
+  tab = open_with(pointer)
+  select_longest_figures(tab)
+  for service in Service.all { add_to_plan(tab, service.label, 100) }
+  expect tab.has_text(css(".plan td:nth-child(5)"), "1,")
+  expect misfit_widths(tab, () => fits(tab) and has_whole_buttons(tab, side)) == []
+
+  // A pointer fails the test if something else is at its point. The corners are rounded.
+  for width in [320, 390, 640, 1440] {
+    tab.resize(width, 700)
+    for button in ["Move Recommender up", "Move Recommender down", "Remove Recommender"] {
+      for x in [2.0, side - 3.0] {
+        for y in [2.0, side - 3.0] { tab.point_at(button, x, y) }
+      }
+    }
+  }
 }

@@ -1,5 +1,6 @@
 import random
 import test_tabs { BrowserTab, css, open_tab }
+import ./fitting { Pointer, misfit_widths, open_with }
 import ./model { joint_figures, mean_text, sides, time_of, timed }
 import ./replays { Speedup }
 import ./services { Service }
@@ -144,7 +145,7 @@ test "the ranking shows whole in a window of any width, however it's selected an
   set_time_limit(480s)
   (release, shortest, is_sorted_by_all) =
     each(("All", "0", false), ("v4.1", "600", true), ("v4.3", "900", false), ("v4.0", "1000", true))
-  tab = open_tab("/")
+  tab = open_with(each(Pointer.mouse, Pointer.finger))
   tab.click(css(".release", showing: release))
   tab.type("Shortest duration in ms", shortest)
 
@@ -153,13 +154,7 @@ test "the ranking shows whole in a window of any width, however it's selected an
     for heading in headings { tab.press_in(heading, "shift+enter") }
   }
 
-  widths = List.filled_by(20, i => 320 + 10 * i) + List.filled_by(37, i => 540 + 30 * i)
-  misfits = widths.filter(width => {
-    tab.resize(width, 900)
-    not fits(tab)
-  })
-
-  expect misfits == []
+  expect misfit_widths(tab, () => fits(tab)) == []
 }
 
 const total_names: List<Text> = ["In the shop", "Outside the shop"]
