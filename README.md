@@ -43,6 +43,10 @@ A *plan* keeps several cuts in order, with at most one row for each service and 
 
 In the merged tree, "Waited" is per request and "Each call" is per call. So a row whose calls per selected request don't round to 1.0 shows them, as in "×3.6".
 
+The page fits any window from 320 pixels up, by mouse or touch, at the browser's usual font size. A larger font needs a wider window.
+
+- The plan and the ranking show every name, figure and button whole, and nothing scrolls sideways. On a touch screen a plan's buttons are 36 pixels square.
+
 ### Proved
 
 These hold for every trace, every selection and every plan, within the limits under "Where the proofs stop". Sums are exact before they're rounded for the screen. The files are in site/src.
@@ -109,11 +113,11 @@ These hold for every trace, every selection and every plan, within the limits un
 - In the merged tree: how the rows nest, the "Each call" column, and the calls per request.
 - In the close-up: when each call and each piece begins, how long each call takes, and time to spare. The last is tested by slowing a call by just that much, and then by a tenth of a millisecond more.
 - What the slider does as a service is chosen or a row is removed, that its cut is replayed in place of the planned one, and how a label names the cuts.
-- That a plan of fourteen rows shows whole from 320 pixels up, which is tried at 20 widths, and that the legend is clear of the plot.
+- That the legend is clear of the plot.
 - The order of "How the wait moves", and that it names no service twice.
 - Which service a finding names in a tie, and the order that the ranking's headings give.
 - That the totals stay last in any sort, can't be chosen, ignore the slider and the plan, and line up under the headings. Their row headers are checked in the markup, and not with a screen reader.
-- That the ranking shows whole, with no sideways scrolling, from 320 pixels up. It's tried at 57 widths.
+- That the ranking and a plan of fourteen rows show whole, with no sideways scrolling. Each is tried at 57 widths from 320 pixels up, with a mouse and with Chromium's emulated touch screen.
 - That the invented traffic puts the bank's and the carriers' time in their own calls.
 - That a release changes only the work that its card names, which is tried on generated seeds.
 - The rest of the invented traffic, the gestures and keys, folding, how figures are written, and all that's drawn.

@@ -28,3 +28,18 @@ hgroup { flex: 1 1 10rem }
   .plan :global(:is(td, th):nth-child(2)) { grid-area: 1 / span 2 }
   .plan :global(:is(td, th):nth-child(6)) { grid-area: 1 / span 4 }
 }
+
+/* A touch screen has larger words and buttons. Where room is short, the buttons keep their size. */
+@media (pointer: coarse) {
+  @container (width < 42rem) {
+    .plan :global(:is(td, th)) { padding-inline: 0 }
+    .plan :global(td) { font-size: .875rem }
+  }
+
+  /* They need half of a narrow phone's first line, so the cut joins the figures. */
+  @container (width < 22rem) {
+    .plan :global(:is(td, th):nth-child(2)) { grid-area: 2 / span 2; text-align: start }
+    .plan :global(:is(td, th):is(:nth-child(3), :nth-child(4))) { grid-area: 2 / span 3 }
+    .plan :global(:is(td, th):nth-child(6)) { grid-area: 1 / span 6 }
+  }
+}
