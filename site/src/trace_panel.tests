@@ -105,6 +105,24 @@ test "a call stays folded if another is folded while it makes no calls" {
   expect tab.count(css(".lane:is(.service-shipping, .service-carrier)")) == 1
 }
 
+test "each call says how it stands to the chain, on a phone and on a tablet" {
+  set_time_limit(120s)
+  tab = open_tab("/")
+  tab.resize(each(320, 390, 768, 1024), 900)
+  expect tab.has_text(css(".trace h2"), "Request 649 from")
+  expect tab.texts(css(".lane.service-pricing .figure")) == ["64.8 ms", "120.9 ms to spare"]
+  expect tab.texts(css(".lane.service-bank .figure")) == ["128.4 ms", "on the chain"]
+  expect tab.texts(css(".lane.service-email .figure")) == ["148.1 ms", "not waited for"]
+}
+
+test "each call shows its whole name, on a phone and on a tablet" {
+  set_time_limit(120s)
+  tab = open_tab("/")
+  tab.resize(each(320, 390, 768, 1024), 900)
+  expect tab.texts(css(".lane .operation-name", text: "Recommender score")).size == 6
+  expect not tab.overflows_horizontally(css(".lane .operation-name"))
+}
+
 fn tips_after(tab: BrowserTab, key: Str) -> List<Text> {
   tab.press(key)
   wait(500ms)

@@ -137,3 +137,21 @@ test "a count shows whole, in its own row and clear of the bars" {
     }
   }
 }
+
+test "all nineteen rows show both figures, on a phone and on a laptop" {
+  set_time_limit(120s)
+  tab = open_tab("/")
+  tab.resize(each(320, 390, 900, 1280), 900)
+  expect tab.texts(css(".branch.service-database:has(.count) :is(.call, .figure)"))
+    == ["Database lock row ×3.6", "60.6 ms", "39.1 ms"]
+  expect figures_of(tab, "email") == ["0.0 ms", "133.6 ms"]
+  expect tab.texts(css(".call-rows .branch .figure")).size == 2 * 19
+}
+
+test "all nineteen rows show their whole names, on a phone and on a laptop" {
+  set_time_limit(120s)
+  tab = open_tab("/")
+  tab.resize(each(320, 360, 390, 900, 1280), 900)
+  expect tab.texts(css(".branch .operation-name")).size == 19
+  expect not tab.overflows_horizontally(css(".branch .operation-name"))
+}
