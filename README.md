@@ -46,6 +46,7 @@ In the merged tree, "Waited" is per request and "Each call" is per call. So a ro
 The page fits any window from 320 pixels up, by mouse or touch, at the browser's usual font size. A larger font needs a wider window.
 
 - The plan and the ranking show every name, figure and button whole, and nothing scrolls sideways. On a touch screen a plan's buttons are 36 pixels square.
+- Both trees show every figure of every row. In a narrow panel a row takes more lines, and the bars stay on one scale.
 
 ### Proved
 
@@ -135,7 +136,7 @@ The page panics, and shows no wrong figure, if a cache of replays is given reque
 - Carrier stands for both carriers, so a cut to it speeds up both.
 - Time is in whole tenths of a millisecond, and each step's saving is rounded down. One request's figures add up exactly on the screen. Averages are rounded one by one, so their sum can be a few tenths off.
 - A brush selects by recorded duration, so a replay never changes which requests are selected. The cards, the findings, the ranking and the merged tree also stay as recorded.
-- The last bar has everything from 990 ms up. Percentiles go by the nearest rank.
+- The last bar has everything from 990 ms up. Percentiles go by the nearest rank. Of two requests that tie, the close-up takes the one with the higher number as the slower.
 - Nothing is saved, and a reload brings back the first traffic.
 
 ## Stet's parts

@@ -98,11 +98,17 @@ test "on a narrow phone, both trees show the slowest requests whole" {
   tab = open_with(:finger)
   tab.resize(320, 700)
   tab.type("Shortest duration in ms", "900")
-  tab.type("Request by percentile", "100")
   expect tab.texts(css("#selection"))[0].starts_with("10 of")
   expect tab.texts(css(".branch.service-promotions .figure")) == ["420.6 ms", "429.9 ms"]
-  expect tab.has_text(css(".trace h2"), "Request 1268 from")
-  expect tab.texts(css("[aria-level='3'] .lane.service-recommender .figure"))[..2]
-    == ["30.8 ms", "621.1 ms to spare"]
-  expect has_whole_rows(tab, ".branch") and has_whole_rows(tab, ".lane")
+  expect has_whole_rows(tab, ".branch")
+
+  // These are one customer's requests in two releases, and they tie for the slowest.
+  for (percentile, request) in [(90, 1268), (100, 1668)] {
+    tab.type("Request by percentile", "{percentile}")
+    expect tab.has_text(css(".trace h2"), "Request {request} from")
+    expect tab.texts(css(".chain .figure")) == ["966.7 ms"]
+    expect tab.texts(css("[aria-level='3'] .lane.service-recommender .figure"))[..2]
+      == ["30.8 ms", "621.1 ms to spare"]
+    expect has_whole_rows(tab, ".lane")
+  }
 }

@@ -32,14 +32,16 @@
   font-size: .8125rem;
 }
 
+/* In a narrow panel the bars go under the words. They're as wide as the deepest row. */
 @container (width < 44rem) {
-  .lane { grid-template-columns: minmax(0, 1fr) calc(100cqw - 18rem) 4.75rem }
-  .standing { display: none }
+  .lane { grid-template-columns: minmax(0, 1fr) 4.75rem 7.75rem; padding-block: 2px .25rem }
+  .lane .track { order: 1; grid-column: 1 / -1; justify-self: end; width: calc(100cqw - 4.5rem) }
+  .response { inset-block: 0 }
+  .trace :global([role=treeitem] + [role=treeitem]) { border-top: 1px solid var(--border) }
 }
 
-/* On a phone the bars need the room, so each goes under its name. */
-@container (width < 30rem) {
-  .lane { grid-template-columns: minmax(0, 1fr) 4.75rem; padding-block: 2px }
-  .lane .track { grid-area: 2 / 1 / auto / -1; justify-self: end; width: calc(100cqw - 4.5rem) }
-  .response { inset-block: 0 }
+/* On a phone, how a call stands to the chain goes under its time. */
+@container (width < 27rem) {
+  .lane { grid-template-columns: minmax(0, 1fr) auto; column-gap: .25rem }
+  .standing { grid-column: 1 / -1 }
 }

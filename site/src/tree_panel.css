@@ -16,7 +16,17 @@
 .panel :global([role=treeitem]) { height: auto; min-height: 1.75rem }
 .idle strong { font-weight: 400; color: var(--muted-foreground) }
 
+/* In a narrow panel the bars go under the words. They're as wide as the deepest row. */
 @container (width < 30rem) {
-  .branch { grid-template-columns: minmax(0, 1fr) max(3rem, 100cqw - 20.25rem) 4.1rem }
-  .each { display: none }
+  .branch { grid-template-columns: minmax(0, 1fr) 4.25rem 4.25rem }
+  .branch:not(.headings) { padding-block: .25rem }
+  .track { grid-area: 2 / 1 / auto / -1; justify-self: end; width: calc(100cqw - 4.5rem) }
+  .headings .track { display: none }
+  .panel :global([role=treeitem] + [role=treeitem]) { border-top: 1px solid var(--border) }
+}
+
+/* On a phone a name needs the whole first line, so the figures go beside the bars. */
+@container (width < 23rem) {
+  .call { grid-column: 1 / -1 }
+  .track { grid-area: auto; width: calc(100cqw - 13rem) }
 }

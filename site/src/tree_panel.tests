@@ -132,7 +132,7 @@ test "a count shows whole, in its own row and clear of the bars" {
     tracks = tab.bounding_boxes(css(".branch:has(.count) .track"))
     expect rows.size == 3
     for at, count in tab.bounding_boxes(css(".count")) {
-      expect count.x + count.width <= tracks[at].x
+      expect not count.overlaps(tracks[at])
       expect rows[at].y <= count.y and count.y + count.height <= rows[at].y + rows[at].height
     }
   }
