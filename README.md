@@ -46,7 +46,7 @@ In the merged tree, "Waited" is per request and "Each call" is per call. So a ro
 The page fits any window from 320 pixels up, by mouse or touch, at the browser's usual font size. A larger font needs a wider window.
 
 - The plan and the ranking show every name, figure and button whole, and nothing scrolls sideways. On a touch screen a plan's buttons are 36 pixels square.
-- Both trees show every figure of every row. In a narrow panel a row takes more lines, and the bars stay on one scale.
+- So do both trees. In a narrow panel a row takes more lines, a name wraps between its words if it has to, and the bars stay on one scale.
 
 ### Proved
 
@@ -118,7 +118,7 @@ These hold for every trace, every selection and every plan, within the limits un
 - The order of "How the wait moves", and that it names no service twice.
 - Which service a finding names in a tie, and the order that the ranking's headings give.
 - That the totals stay last in any sort, can't be chosen, ignore the slider and the plan, and line up under the headings. Their row headers are checked in the markup, and not with a screen reader.
-- That the ranking and a plan of fourteen rows show whole, with no sideways scrolling. Each is tried at 57 widths from 320 pixels up, with a mouse and with Chromium's emulated touch screen.
+- That the ranking, both trees and a plan of fourteen rows show whole, with no sideways scrolling. Each is tried at 58 widths, with a mouse and with Chromium's emulated touch screen, in the one font that the tests' machine picks.
 - That the invented traffic puts the bank's and the carriers' time in their own calls.
 - That a release changes only the work that its card names, which is tried on generated seeds.
 - The rest of the invented traffic, the gestures and keys, folding, how figures are written, and all that's drawn.

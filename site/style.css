@@ -79,7 +79,7 @@ hgroup p { margin: 0; font-size: .8125rem; color: var(--muted-foreground) }
 .service-bank { --service: light-dark(#800a5c, #c42a9e) }
 .service-carrier { --service: light-dark(#5fe0b0, #c9fbe4) }
 
-.operation-name { overflow: hidden; text-overflow: ellipsis; white-space: nowrap; color: var(--muted-foreground) }
+.operation-name { white-space: normal; color: var(--muted-foreground) }
 .service-name { color: var(--foreground); font-weight: 600; white-space: nowrap }
 .service-name::before {
   content: "";

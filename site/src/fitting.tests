@@ -17,9 +17,10 @@ pub fn select_longest_figures(tab: BrowserTab) {
   tab.type("Shortest duration in ms", "990")
 }
 
-// Returns the widths, from a narrow phone's to a wide monitor's, at which `fits` is false.
+// Returns the widths, from a narrow phone's to a wide monitor's, at which `fits` is false. The
+// first is what a scrollbar leaves of 320 pixels.
 pub fn misfit_widths(tab: BrowserTab, fits: fn() -> Bool) -> List<Int> {
-  widths = List.filled_by(20, i => 320 + 10 * i) + List.filled_by(37, i => 540 + 30 * i)
+  widths = [305] + List.filled_by(20, i => 320 + 10 * i) + List.filled_by(37, i => 540 + 30 * i)
   widths.filter(width => {
     tab.resize(width, 900)
     not fits()
