@@ -184,7 +184,7 @@ test "a plan of all fourteen services leaves nothing, and shows whole at any wid
 
   // The slowest requests have the longest figures. These are the narrowest of each layout.
   tab.type("Shortest duration in ms", "900")
-  for width in [320, 602, 1024] {
+  for width in [320, 602, 603, 1024] {
     tab.resize(width, 700)
     expect fits(tab)
   }
