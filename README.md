@@ -118,7 +118,7 @@ These hold for every trace, every selection and every plan, within the limits un
 - The order of "How the wait moves", and that it names no service twice.
 - Which service a finding names in a tie, and the order that the ranking's headings give.
 - That the totals stay last in any sort, can't be chosen, ignore the slider and the plan, and line up under the headings. Their row headers are checked in the markup, and not with a screen reader.
-- That the ranking, both trees and a plan of fourteen rows show whole, with no sideways scrolling. Each is tried at 58 widths, with a mouse and with Chromium's emulated touch screen, in the one font that the tests' machine picks.
+- That the ranking, both trees and a plan of fourteen rows show whole, with no sideways scrolling. Each is tried at 68 widths, with a mouse and with Chromium's emulated touch screen, in the one font that the tests' machine picks.
 - That the invented traffic puts the bank's and the carriers' time in their own calls.
 - That a release changes only the work that its card names, which is tried on generated seeds.
 - The rest of the invented traffic, the gestures and keys, folding, how figures are written, and all that's drawn.

@@ -11,6 +11,11 @@ hgroup { flex: 1 1 10rem }
 
 .panel { container-type: inline-size }
 
+/* The table shares out what room there is, so the cells need no padding to stay apart. */
+@container (width < 42rem) {
+  .plan :global(:is(td, th)) { padding-inline: 0 }
+}
+
 /* Six columns don't fit a phone, so each row takes two lines, with its figures on the second. */
 @container (width < 34rem) {
   .plan :global(:is(table, thead, tbody)) { display: block }
@@ -23,6 +28,7 @@ hgroup { flex: 1 1 10rem }
     background: var(--row-background);
   }
   .plan :global(:is(td, th)) { grid-area: 2 / span 4; width: auto; max-width: none; height: auto; padding: 0; border: 0; box-shadow: none }
+  .plan :global(td) { white-space: normal }
   .plan :global(th) { font-size: .75rem }
   .plan :global(:is(td, th):nth-child(1)) { grid-area: 1 / span 6 }
   .plan :global(:is(td, th):nth-child(2)) { grid-area: 1 / span 2 }
@@ -32,7 +38,6 @@ hgroup { flex: 1 1 10rem }
 /* A touch screen has larger words and buttons. Where room is short, the buttons keep their size. */
 @media (pointer: coarse) {
   @container (width < 42rem) {
-    .plan :global(:is(td, th)) { padding-inline: 0 }
     .plan :global(td) { font-size: .875rem }
   }
 
