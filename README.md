@@ -5,6 +5,7 @@ A tracing dashboard that adds up only the calls that held up each request, and e
     stet run --watch    # serves it at http://127.0.0.1:8080, with Node 22.15 or later
     stet prove          # proves the claims
     stet test           # runs the tests, some of them in Chromium
+    stet test --scripts # also looks at the page in high contrast and on paper
     stet release        # writes the site to site/dist
 
 ## Using it
@@ -47,6 +48,8 @@ The page fits any window from 320 pixels up, by mouse or touch, at the browser's
 
 - The plan and the ranking show every name, figure and button whole, and nothing scrolls sideways. On a touch screen a plan's buttons are 36 pixels square.
 - So do both trees. In a narrow panel a row takes more lines, a name wraps between its words if it has to, and the bars stay on one scale.
+
+With the system's forced colors, and in a printout that leaves out backgrounds, every bar keeps its service's color, and solid is still told from pale. Whatever is chosen stays readable, and still looks chosen.
 
 ### Proved
 
@@ -119,6 +122,9 @@ These hold for every trace, every selection and every plan, within the limits un
 - Which service a finding names in a tie, and the order that the ranking's headings give.
 - That the totals stay last in any sort, can't be chosen, ignore the slider and the plan, and line up under the headings. Their row headers are checked in the markup, and not with a screen reader.
 - That the ranking, both trees and a plan of fourteen rows show whole, with no sideways scrolling. Each is tried at 68 widths, with a mouse and with Chromium's emulated touch screen, in the one font that the tests' machine picks.
+- High contrast and paper, by test/displays.mjs, since a page test can't turn them on. It drives Chromium at 1440 pixels, in light and in dark.
+  - With Chromium's emulated forced colors, it reads the pixels of every word, every service's key, whatever is chosen, and each bar that has 7 pixels showing. It doesn't check the histogram's bars, their legend or the curve, and no real system's theme or other browser was tried.
+  - In a PDF, it checks that leaving out backgrounds loses no shape, and that Bank's bars are there. It doesn't check the words on paper, where the pages break, or a printer with no color.
 - That the invented traffic puts the bank's and the carriers' time in their own calls.
 - That a release changes only the work that its card names, which is tried on generated seeds.
 - The rest of the invented traffic, the gestures and keys, folding, how figures are written, and all that's drawn.

@@ -105,3 +105,17 @@ hgroup p { margin: 0; font-size: .8125rem; color: var(--muted-foreground) }
 @media (prefers-reduced-motion: no-preference) {
   .bar { transition: left .18s, width .18s, opacity .18s }
 }
+
+/* The bars and the marks of what's chosen are backgrounds, which a printout would leave out. */
+main { -webkit-print-color-adjust: exact; print-color-adjust: exact }
+
+@media (forced-colors: active) {
+  /* Color is all that tells the services apart, so they keep theirs, on the system's background. */
+  .track, .waits, .service-name::before { forced-color-adjust: none }
+  .track, .waits { background: Canvas }
+  .waits, .service-name::before { outline: 2px solid Canvas }
+  .bar.pale { opacity: .4 }
+
+  /* The look highlights a pressed button, and the browser then forces none of the colors in it. */
+  [aria-pressed=true] { --selected: Highlight; --foreground: HighlightText; --muted-foreground: HighlightText }
+}

@@ -47,7 +47,7 @@ hgroup { flex: 1 1 17rem }
   font-size: .75rem;
 }
 .legend li { margin: 0 }
-.legend li::before { content: "■ " / ""; color: var(--chart-1); opacity: .4 }
+.legend li::before { content: "■ " / ""; color: var(--chart-1); opacity: .4; forced-color-adjust: none }
 .legend .after::before { color: var(--success-mark); opacity: 1 }
 
 .percentiles { display: grid; grid-auto-rows: 1fr; margin: 0 }
