@@ -158,3 +158,19 @@ test "the keys can read all that the page's tooltips say" {
   // A release's card has tooltips too, but pressing it puts the same figures in the ranking.
   expect reached == tab.count(css("[data-tip]")) - tab.count(css(".release [data-tip]"))
 }
+
+test "Tab shows the first piece's tooltip, though the page has to scroll to it" {
+  set_time_limit(120s)
+  tab = open_tab("/")
+  tab.resize(1280, 720)
+  tab.focus("Request by percentile")
+  slider = tab.bounding_box("Request by percentile")
+  tab.scroll_by(css(".trace h2"), 0.0, slider.y + slider.height - 720.0)
+  expect tab.bounding_box(css(".chain")).y > 720.0
+
+  // This is too soon for a tooltip that waits, as the pointer's does.
+  tab.press("tab")
+  wait(50ms)
+  expect tab.texts(role(:tooltip)) == ["Checkout: 4.8 ms"]
+  expect tips_after(tab, "right") == ["Cart: 4.9 ms"]
+}
