@@ -1,4 +1,5 @@
-import test_tabs { BrowserTab, css, open_tab, role, wait }
+import test_tabs { BoundingBox, BrowserTab, css, open_tab, role, wait }
+import ./fitting { holds }
 import ./model { Timed, mean_text, time_of, timed }
 import ./replays { Speedup }
 import ./requests { Request }
@@ -173,4 +174,66 @@ test "Tab shows the first piece's tooltip, though the page has to scroll to it" 
   wait(50ms)
   expect tab.texts(role(:tooltip)) == ["Checkout: 4.8 ms"]
   expect tips_after(tab, "right") == ["Cart: 4.9 ms"]
+}
+
+test "a piece that any key reaches shows its tooltip, wherever the page was scrolled to" {
+  set_time_limit(240s)
+  scroll = each(-5000.0, 5000.0, 0.0)
+  tab = open_tab("/")
+  tab.resize(1280, 500)
+  window = BoundingBox { x: 0.0, y: 0.0, width: 1280.0, height: 500.0 }
+  tab.click("Speed up Checkout")
+  trace = by_duration()[999].trace
+  recorded = tips_of(timed(trace))
+  replayed = tips_of(timed(trace, Speedup { service: :checkout, cut: 50 }))
+  last = recorded.size - 1
+
+  // This goes through both chains to the rows, and back. An arrow at an end stays on its piece.
+  walk: List<(Str, Text?)> = [
+    ("tab", recorded[0]),
+    ("left", recorded[0]),
+    ("right", recorded[1]),
+    ("end", recorded[last]),
+    ("right", recorded[last]),
+    ("left", recorded[last - 1]),
+    ("tab", replayed[0]),
+    ("right", replayed[1]),
+    ("home", replayed[0]),
+    ("tab", none),
+    ("shift+tab", replayed[0]),
+    ("shift+tab", recorded[0]),
+  ]
+
+  tab.focus("Request by percentile")
+  var misses = List<(Int, Str)>()
+  for at, (key, expected) in walk {
+    if scroll != 0.0 {
+      tab.scroll_by(css("html"), 0.0, scroll)
+      expect tab.bounding_boxes(css(".chain")).all(chain => not chain.overlaps(window))
+    }
+
+    tips = tips_after(tab, key)
+    is_shown = match expected {
+      some(tip) => tips == [tip]
+        and holds(window, tab.bounding_box(role(:tooltip)))
+        and holds(window, tab.bounding_box(css(".bar:focus")))
+      none => tips.is_empty()
+    }
+
+    if not is_shown { misses.push((at, key)) }
+  }
+
+  expect misses == []
+}
+
+test "Escape or a person's own scroll still hides a piece's tooltip, and leaves it the focus" {
+  set_time_limit(120s)
+  tab = open_tab("/")
+  tab.focus("Request by percentile")
+  expect tips_after(tab, "tab") == ["Checkout: 4.8 ms"]
+  expect tips_after(tab, "escape") == []
+  expect tips_after(tab, "right") == ["Cart: 4.9 ms"]
+  tab.scroll_by(css(".trace h2"), 0.0, -50.0)
+  wait(500ms)
+  expect tab.texts(role(:tooltip)) == [] and tab.is_focused(css("#recorded-chain-1"))
 }
