@@ -18,7 +18,7 @@
 
 .chain { margin-bottom: .25rem; padding: .35rem .5rem; border-radius: .4rem; background: var(--muted) }
 .chain .track { height: 20px }
-.chain .bar { border-radius: 0 }
+.chain .bar { border-radius: 0; scroll-margin-block: .5rem }
 .chain .bar:focus-visible { z-index: 1; outline: 2px solid var(--foreground); outline-offset: 0 }
 
 .sum {

@@ -1,4 +1,5 @@
 // One of the selected requests, drawn against the clock with its critical chain picked out.
+import browser
 import page { Window }
 import widgets/list_keys
 import ./call_rows { CallRow, CallRows }
@@ -81,6 +82,17 @@ view Waterfall(recorded: Call) {
   <Sum trace={@shown}/>
 }
 
+// Call this for any key that may reach a piece. A key or a scroll hides a tooltip until the focus
+// comes again. So this gives the piece the focus again, once the browser has scrolled to it.
+pub action renew_tooltip() {
+  restart if running
+
+  _ = await Window.next_frame()
+  piece = document.query_selector(".chain .bar:focus-visible") else return
+  piece.blur()
+  piece.focus(prevent_scroll: true)
+}
+
 // Tab stops at a chain's first piece, and the arrows go along it to show each tooltip.
 view Chain(id: HtmlName, label: Str, trace: Call, scale: Int) {
   live pieces = critical_chain(trace)
@@ -90,9 +102,10 @@ view Chain(id: HtmlName, label: Str, trace: Call, scale: Int) {
     if event.alt or event.meta { return }
     move = list_keys.move_for(event.key, :row) else return
     event.prevent_default()
-    if list_keys.item_after(move, at, @pieces.size, :stop, _ => true) is some(next) {
-      Window.focus("{id}-{next}")
-    }
+    next = list_keys.item_after(move, at, @pieces.size, :stop, _ => true) else at
+    Window.focus("{id}-{next}")
+    Window.scroll_into_view("{id}-{next}")  // At an end the focus stays, and so scrolls nothing.
+    renew_tooltip()
   }
 
   <div class="lane chain">
