@@ -8,7 +8,7 @@
 }
 .panel { container-type: inline-size }
 .headings { padding: .5rem; border-bottom: 1px solid var(--border); color: var(--muted-foreground) }
-.figure { text-align: end; white-space: normal }
+.figure { text-align: end; white-space: nowrap }
 
 /* A count goes under a name that leaves it no room, and is never cut off with the name. */
 .call { display: flex; flex-wrap: wrap; align-items: baseline; gap: 0 .3em; line-height: 1.15 }
@@ -22,6 +22,7 @@
   .branch:not(.headings) { padding-block: .25rem }
   .track { grid-area: 2 / 1 / auto / -1; justify-self: end; width: calc(100cqw - 4.5rem) }
   .headings .track { display: none }
+  .figure { white-space: normal }
   .panel :global([role=treeitem] + [role=treeitem]) { border-top: 1px solid var(--border) }
 }
 

@@ -1,4 +1,5 @@
 import test_tabs { BrowserTab, css, open_tab }
+import ./fitting { select_longest_figures }
 import ./model { mean_text, merged_by_path, time_of, timed }
 import ./traffic
 
@@ -154,4 +155,13 @@ test "all nineteen rows show their whole names, on a phone and on a laptop" {
   tab.resize(each(320, 360, 390, 900, 1280), 900)
   expect tab.texts(css(".branch .operation-name")).size == 19
   expect not tab.overflows_horizontally(css(".branch .operation-name"))
+}
+
+test "at 1440 pixels every row is one line, even with figures of over a second" {
+  set_time_limit(120s)
+  tab = open_tab("/")
+  tab.resize(1440, 900)
+  select_longest_figures(tab)
+  expect figures_of(tab, "checkout") == ["1,093.6 ms", "1,093.6 ms"]
+  expect tab.bounding_boxes(css("[role=treeitem]:has(.branch)")).all(row => row.height == 28.0)
 }
