@@ -37,7 +37,7 @@
   .lane { grid-template-columns: minmax(0, 1fr) 4.75rem 7.75rem; padding-block: 2px .25rem }
   .lane .track { order: 1; grid-column: 1 / -1; justify-self: end; width: calc(100cqw - 4.5rem) }
   .response { inset-block: 0 }
-  .trace :global([role=treeitem] + [role=treeitem]) { border-top: 1px solid var(--border) }
+  .trace :global([role=treeitem] + [role=treeitem]) { border-top: 1px solid var(--border); border-radius: 0 }
 }
 
 /* On a phone, how a call stands to the chain goes under its time. */

@@ -23,7 +23,7 @@
   .track { grid-area: 2 / 1 / auto / -1; justify-self: end; width: calc(100cqw - 4.5rem) }
   .headings .track { display: none }
   .figure { white-space: normal }
-  .panel :global([role=treeitem] + [role=treeitem]) { border-top: 1px solid var(--border) }
+  .panel :global([role=treeitem] + [role=treeitem]) { border-top: 1px solid var(--border); border-radius: 0 }
 }
 
 /* On a phone a name needs the whole first line, so the figures go beside the bars. */
