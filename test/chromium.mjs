@@ -18,7 +18,7 @@ async function serve(site) {
   })
 
   await once(server.listen(0, "127.0.0.1"), "listening")
-  return server
+  return server.unref()  // If Chromium dies, the script fails at once and doesn't hang.
 }
 
 // Returns a function that sends one command of the DevTools protocol, whose messages end in a zero.
