@@ -2,11 +2,15 @@
 
 A tracing dashboard that adds up only the calls that held up each request, and estimates the gain from speeding up one service, or several together. It invents 2,000 checkouts across five releases of an online shop, and runs wholly in the browser. It's written in Stet, whose pages are experimental.
 
-    stet run --watch    # serves it at http://127.0.0.1:8080, with Node 22.15 or later
-    stet prove          # proves the claims
-    stet test           # runs the tests, some of them in Chromium
-    stet test --scripts # also looks at the page in high contrast and on paper
-    stet release        # writes the site to site/dist
+    stet run --watch     # serves it at http://127.0.0.1:8080, with Node 22.15 or later
+    stet prove           # proves the claims
+    stet test            # runs the tests, some of them in Chromium
+    stet test --scripts  # also looks at the page in high contrast and on paper
+    stet release         # writes the site to site/dist
+
+## A question for the owner
+
+Which of two requests that tie is the slower? In the first traffic, 1268 and 1668 both take 966.7 ms, and the close-up's "Slowest" shows 1668. A ticket's case named 1268 there, but also asked that no figure change, so the order under "What the numbers assume" stands.
 
 ## Using it
 
