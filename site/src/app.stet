@@ -13,7 +13,10 @@ import ./tree_panel { TreePanel }
 const config = site.Config { base: "./" }
 
 view Page() {
-  <main on.keydown.escape={cancel_drag()} on.keydown={if event.key == "Tab" { trace_panel.renew_tooltip() }}>
+  <main
+    on.keydown.escape={cancel_drag()}
+    on.keydown={if event.key == "Tab" { trace_panel.renew_tooltip() }}
+  >
     <Masthead/>
     <ReleasePicker/>
     <div class="board">

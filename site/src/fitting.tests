@@ -17,13 +17,14 @@ pub fn select_longest_figures(tab: BrowserTab) {
   tab.type("Shortest duration in ms", "990")
 }
 
-// A layout is tightest where it begins. The first of these is what a scrollbar leaves of 320 pixels,
-// and the rest are where a panel just reaches a width that the style sheets name.
+// A layout is tightest where it begins. The first of these is what a scrollbar leaves of 320
+// pixels, and the rest are where a panel just reaches a width that the style sheets name.
 const tightest_widths: List<Int> = [305, 338, 403, 419, 486, 503, 536, 603, 736, 769, 1024]
 
 // Returns the widths, from a narrow phone's to a wide monitor's, at which `fits` is false.
 pub fn misfit_widths(tab: BrowserTab, fits: fn() -> Bool) -> List<Int> {
-  widths = tightest_widths + List.filled_by(20, i => 320 + 10 * i) + List.filled_by(37, i => 540 + 30 * i)
+  widths =
+    tightest_widths + List.filled_by(20, i => 320 + 10 * i) + List.filled_by(37, i => 540 + 30 * i)
   widths.filter(width => {
     tab.resize(width, 900)
     not fits()
