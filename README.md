@@ -8,10 +8,6 @@ A tracing dashboard that adds up only the calls that held up each request, and e
     stet test --scripts  # also looks at the page in high contrast and on paper
     stet release         # writes the site to site/dist
 
-## A question for the owner
-
-Which of two requests that tie is the slower? In the first traffic, 1268 and 1668 both take 966.7 ms, and the close-up's "Slowest" shows 1668. A ticket's case named 1268 there, but also asked that no figure change, so the order under "What the numbers assume" stands.
-
 ## Using it
 
 - **Select requests.** Click a release, and drag across the histogram or move the thumbs under it. Drag the brush to slide it, click outside it to clear it, or press Escape to give up a drag. A press that moves under 4 pixels is a click. The service ranking and the merged call tree follow.
