@@ -62,11 +62,13 @@ async function openTab(command, url, features) {
   })
   await send("Page.navigate", { url })
 
-  const click = selector => run(async selector => {
-    while (!document.querySelector(selector)) await new Promise(requestAnimationFrame)
-    document.querySelector(selector).click()
+  // Waits for an element that matches the selector and has the words, and clicks it.
+  const click = (selector, words = "") => run(async (selector, words) => {
+    const find = () => [...document.querySelectorAll(selector)].find(element => element.textContent.includes(words))
+    while (!find()) await new Promise(requestAnimationFrame)
+    find().click()
     await new Promise(requestAnimationFrame)
-  }, selector)
+  }, selector, words)
 
   return { send, run, click }
 }

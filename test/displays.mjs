@@ -130,14 +130,14 @@ async function makePlan(tab) {
 await withChromium(async open => {
   for (const scheme of ["light", "dark"]) {
     const forced = await open({ "forced-colors": "active", "prefers-color-scheme": scheme })
-    await forced.click(".release:nth-child(4)")
+    await forced.click(".release", "v4.2")
     await checkChosenRelease(`forced ${scheme}`, forced)
     await makePlan(forced)
     await checkEveryBar(`forced ${scheme}`, forced)
     await checkEveryWordAndChoice(`forced ${scheme}`, forced)
 
     const printed = await open({ "prefers-color-scheme": scheme })
-    await printed.click(".release:nth-child(4)")
+    await printed.click(".release", "v4.2")
     await checkBankOnPaper(`printed from ${scheme}`, printed)
     await makePlan(printed)
     await checkEveryShapeOnPaper(`printed from ${scheme}`, printed)

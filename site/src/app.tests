@@ -1,5 +1,7 @@
 import test_tabs { css, open_tab }
 import ./model { mean_text, timed }
+import ./page_steps { choose_release }
+import ./recordings { requests_in }
 import ./replays { Speedup }
 import ./services { Service }
 import ./traffic
@@ -19,24 +21,24 @@ test "the findings name the busiest service and the best one to speed up, and tr
   best = gains[Int(Service.database)]
   expect gains.max() == best
   expect tab.texts(css(".finding .answer")) == [
-    "Recommender can save {mean_text(gains[Int(Service.recommender)], 2000)}",
-    "Database can save {mean_text(best, 2000)}",
+    "Recommender can save {mean_text(gains[Int(Service.recommender)], requests.size)}",
+    "Database can save {mean_text(best, requests.size)}",
   ]
 
   tab.click(css(".finding:has(.service-database)"))
   tab.type("Cut its time by", "100")
-  expect tab.texts(css(".saving strong")) == [mean_text(best, 2000)]
+  expect tab.texts(css(".saving strong")) == [mean_text(best, requests.size)]
 }
 
 test "the findings are about the selected requests" {
   set_time_limit(120s)
   tab = open_tab("/")
-  tab.click(css(".release:nth-child(2)"))
-  requests = traffic.invent(1)[..400]
+  choose_release(tab, "v4.0")
+  requests = requests_in("v4.0")
   answers = [Service.recommender, Service.database].map(service => {
     instant = Speedup { service, cut: 100 }
     gain = requests.sum(request => request.trace.duration - timed(request.trace, instant).end)
-    "{service.label} can save {mean_text(gain, 400)}"
+    "{service.label} can save {mean_text(gain, requests.size)}"
   })
 
   expect tab.texts(css(".finding .answer")) == answers
@@ -47,7 +49,7 @@ test "the findings are about the selected requests" {
 test "the best one to speed up is the shop's, though Bank and Carrier could save more" {
   set_time_limit(120s)
   tab = open_tab("/")
-  tab.click(css(".release", showing: "v4.0"))
+  choose_release(tab, "v4.0")
   expect tab.texts(css("tr:has(.service-bank) td"))[3] == "77.5 ms"
   expect tab.texts(css("tr:has(.service-carrier) td"))[3] == "39.2 ms"
   expect tab.texts(css(".finding .answer"))[1] == "Database can save 31.8 ms"
@@ -61,7 +63,7 @@ test "both findings say that they choose within the shop" {
 test "neither finding is Bank, where it does the most work and could save the most" {
   set_time_limit(120s)
   tab = open_tab("/")
-  tab.click(css(".release", showing: "v4.1"))
+  choose_release(tab, "v4.1")
   tab.type("Shortest duration in ms", "600")
   expect tab.texts(css("#selection")) == ["31 of 400 requests, 600 ms or more"]
   expect tab.texts(css("tr:has(.service-bank) td"))[2..] == ["323.3 ms", "239.5 ms"]
@@ -72,10 +74,11 @@ test "neither finding is Bank, where it does the most work and could save the mo
 test "new traffic replaces the traces, and keeps the selection and the speedup" {
   set_time_limit(120s)
   tab = open_tab("/")
-  tab.click(css(".release:nth-child(2)"))
+  choose_release(tab, "v4.0")
   tab.click("Speed up Cart")
   tab.click("Invent new traffic")
-  mean = mean_text(traffic.invent(2)[..400].sum(request => timed(request.trace).end), 400)
+  requests = requests_in("v4.0", seed: 2)
+  mean = mean_text(requests.sum(request => timed(request.trace).end), requests.size)
   expect tab.texts(css(".release[aria-pressed=true] .mean")) == ["avg {mean}"]
   expect tab.texts(css(".branch.service-checkout strong")) == [mean]
   expect tab.texts(css(".legend .after")) == ["Cart cut 50%"]

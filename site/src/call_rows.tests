@@ -1,23 +1,23 @@
 import random
 import test_tabs { BrowserTab, css, open_tab }
 import ./fitting { Pointer, holds, misfit_widths, open_with, select_longest_figures }
-import ./planning { try_cut }
+import ./page_steps { choose_release, try_cut }
 import ./services { Service }
 
 with test_tabs
 
 // v4.4's fastest requests ask no carrier, so Shipping has nothing to fold there.
-table Selection | card: Int | longest_ms: Int {
-  every_request | 1         | 1000
-  first_release | 2         | 1000
-  cached_rates  | 6         | 310
-  nothing       | 1         | 100
+table Selection | version: Str | longest_ms: Int {
+  every_request | "All"        | 1000
+  first_release | "v4.0"       | 1000
+  cached_rates  | "v4.4"       | 310
+  nothing       | "All"        | 100
 }
 
 const foldable: List<Service> = [:cart, :shipping, :payments]
 
 fn select(tab: BrowserTab, selection: Selection) {
-  tab.click(css(".release:nth-child({selection.card})"))
+  choose_release(tab, selection.version)
   tab.type("Longest duration in ms", "{selection.longest_ms}")
 }
 

@@ -1,6 +1,7 @@
 // Measures the bars in a real browser, and compares them with the model's times.
 import test_tabs { BrowserTab, css, open_tab }
 import ./model { Timed, mean_text, time_of, timed }
+import ./recordings { median_request, requests_in, taking_at_least }
 import ./replays { Speedup }
 import ./services { Service }
 import ./traffic
@@ -27,19 +28,19 @@ fn open_tall_tab() -> BrowserTab {
 
 // Returns the work of a call whose children are its own service's, and all run in parallel.
 fn fanned_out_work(call: Timed) -> Int {
-  times = call.children.map(child => child.end - child.start)
-  call.end - call.start - (times.max() else 0) + times.sum()
+  times = call.children.map(child => child.duration())
+  call.duration() - (times.max() else 0) + times.sum()
 }
 
 test "the ranking's bars show the wait inside the work, on the busiest service's scale" {
   set_time_limit(120s)
   tab = open_tall_tab()
   roots = traffic.invent(1).map(request => timed(request.trace))
-  carrier = roots.flat_map(root => root.children[3].children).sum(call => call.end - call.start)
-  recommender = roots.sum(root => fanned_out_work(root.children[4]))
+  carrier = roots.flat_map(root => root.calls_to(:quote_rate)).sum(call => call.duration())
+  recommender = roots.sum(root => fanned_out_work(root.call_to(:suggest_extras)))
   waited = time_of(roots.flat_map(root => root.blames()), :carrier)
 
-  expect tab.texts(css("tr:has(.service-carrier) td"))[2] == mean_text(carrier, 2000)
+  expect tab.texts(css("tr:has(.service-carrier) td"))[2] == mean_text(carrier, roots.size)
   expect_bars(tab, ".service.service-carrier", ".pale", [(0, carrier)], recommender)
   expect_bars(tab, ".service.service-carrier", ".solid", [(0, waited)], recommender)
 }
@@ -49,7 +50,7 @@ test "the merged tree's last call ends where the whole request does" {
   tab = open_tall_tab()
   roots = traffic.invent(1).map(request => timed(request.trace))
   whole = roots.sum(root => root.end)
-  start = whole - roots.sum(root => root.children[7].end - root.children[7].start)
+  start = whole - roots.sum(root => root.call_to(:create_order).duration())
   own = time_of(roots.flat_map(root => root.blames()), :orders)
 
   expect_bars(tab, ".branch.service-orders", ".pale", [(start, whole)], whole)
@@ -73,14 +74,9 @@ test "the merged tree's solid parts fill the track, for a selection too" {
 test "one request's chain and calls are drawn at their times" {
   set_time_limit(120s)
   tab = open_tall_tab()
-  trace = traffic.invent(1).sorted_by(request => request.trace.duration)[999].trace
-  root = timed(trace)
-  (blames, fraud) = (root.blames(), root.children[5])
-
-  // The receipt is sent once the order is written, and is the last call to end.
-  :wait([order]) = trace.steps[6] else panic("the order is created last")
-  :send(receipt) = order.steps[2] else panic("an order sends a receipt")
-  scale = root.children[7].children[0].end + receipt.duration
+  root = timed(median_request().trace)
+  (blames, fraud) = (root.blames(), root.call_to(:assess_risk))
+  scale = root.call_to(:send_receipt).end  // It's the last call to end.
 
   own = blames.filter(blame => blame.operation == :place_order)
   expect_bars(tab, ".chain", ".bar", blames.map(blame => (blame.start, blame.end)), scale)
@@ -98,10 +94,10 @@ test "a replay's chain and calls are drawn at their new times, on the recorded s
   set_time_limit(120s)
   tab = open_tall_tab()
   tab.click("Speed up Database")
-  trace = traffic.invent(1).sorted_by(request => request.trace.duration)[999].trace
+  trace = median_request().trace
   (before, after) = (timed(trace), timed(trace, Speedup { service: :database, cut: 50 }))
-  scale = before.children[7].sent[0].end
-  (order, receipt) = (after.children[7], after.children[7].sent[0])
+  scale = before.call_to(:send_receipt).end
+  (order, receipt) = (after.call_to(:create_order), after.call_to(:send_receipt))
 
   expect_bars(
     tab,
@@ -128,7 +124,7 @@ test "a replay's chain and calls are drawn at their new times, on the recorded s
   )
   expect_bars(tab, ".lane.service-email", ".pale", [(receipt.start, receipt.end)], scale)
   expect tab.texts(css(".call-rows .lane .figure:not(.standing)")).sorted()
-    == after.calls().map(call => mean_text(call.end - call.start, 1)).sorted()
+    == after.calls().map(call => mean_text(call.duration(), 1)).sorted()
 
   // The dotted line is where the request now ends.
   whole = tab.bounding_box(css(".lane.service-checkout .pale"))
@@ -136,16 +132,22 @@ test "a replay's chain and calls are drawn at their new times, on the recorded s
     < 0.5
 }
 
+// Returns a selector, which can't go by a card's words.
+fn card_of(tab: BrowserTab, version: Str) -> Text {
+  at = tab.texts(css(".release strong")).find(version) else panic("each release has a card")
+  ".release:nth-child({at + 1})"
+}
+
 test "a release's card shows each service's wait, on the slowest release's scale" {
   set_time_limit(120s)
   tab = open_tall_tab()
-  requests = traffic.invent(1)
-  blames = requests[..400].flat_map(request => timed(request.trace).blames())
-  slowest = requests[1200..1600].sum(request => request.trace.duration)
+  blames = requests_in("v4.0").flat_map(request => timed(request.trace).blames())
+  slowest = requests_in("v4.3").sum(request => request.trace.duration)
 
-  track = tab.bounding_box(css(".release:nth-child(2) .waits"))
+  card = card_of(tab, "v4.0")
+  track = tab.bounding_box(css("{card} .waits"))
   for service in Service.all.filter(waited => time_of(blames, waited) > 0) {
-    bar = tab.bounding_box(css(".release:nth-child(2) .service-{service.name}"))
+    bar = tab.bounding_box(css("{card} .service-{service.name}"))
     expect (bar.width - track.width * F64(time_of(blames, service)) / F64(slowest)).abs() < 0.5
   }
 }
@@ -162,7 +164,7 @@ test "the selected and the replayed bars stand on the axis, and the tallest just
   tab.type("Shortest duration in ms", "350")
   tab.click("Speed up Database")
   tab.type("Cut its time by", "100")
-  traces = traffic.invent(1).map(request => request.trace).filter(trace => trace.duration >= 3500)
+  traces = taking_at_least(traffic.invent(1), ms: 350).map(request => request.trace)
   recorded = filled_bars(traces.map(trace => timed(trace).end))
   replayed =
     filled_bars(traces.map(trace => timed(trace, Speedup { service: :database, cut: 100 }).end))

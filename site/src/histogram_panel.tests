@@ -1,4 +1,7 @@
 import test_tabs { BrowserTab, css, open_tab }
+import ./model { median_of, tail_of }
+import ./page_steps { choose_release }
+import ./recordings { requests_in }
 import ./traffic
 
 with test_tabs
@@ -32,14 +35,11 @@ test "the bars and the percentiles are those of the brushed requests" {
   tab.type("Shortest duration in ms", "400")
   tab.type("Longest duration in ms", "500")
   all = traffic.invent(1).map(request => Int(request.trace.duration))
-  times = all.filter(time => 4000 <= time < 5000).sorted()
+  times = all.filter(time => 4000 <= time < 5000)
 
   expect selection(tab) == "{times.size.with_commas()} of 2,000 requests, 400 to 500 ms"
-  expect tab.texts(css(".percentiles dd")) == [
-    ms(times[(times.size - 1) / 2]),
-    ms((times.sum() + times.size / 2) / times.size),
-    ms(times[times.size - times.size / 20 - 1]),
-  ]
+  expect tab.texts(css(".percentiles dd"))
+    == [ms(median_of(times)), ms((times.sum() + times.size / 2) / times.size), ms(tail_of(times))]
   expect tab.count(css(".recorded.picked")) == 10
   expect tab.attribute(css(".picked[x='40']"), "height") == "{all.count(time => time / 100 == 40)}"
   expect tab.attribute(css(".recorded[x='99']"), "height") == "{all.count(time => time >= 9900)}"
@@ -87,7 +87,7 @@ test "a press is a click or a drag by how far it goes, wherever in a bar it begi
   set_time_limit(240s)
   tab = open_tab("/")
   tab.resize(1600, 800)
-  tab.click(css(".release:nth-child(2)"))
+  choose_release(tab, "v4.0")
   bar_pixels = tab.bounding_box(css(plot)).width / 100.0
   for from in [40.1, 40.3, 40.9] {
     for distance in [-13.0, -6.0, -2.0, 2.0, 6.0, 14.0] {
@@ -124,7 +124,7 @@ test "a touch that turns into a scroll leaves no brush" {
 test "the slow tail begins at the bar with the 95th percentile" {
   tab = open_tab("/")
   tab.click("Slow tail")
-  p95 = traffic.invent(1).map(request => request.trace.duration).sorted()[1899]
+  p95 = tail_of(traffic.invent(1).map(request => Int(request.trace.duration)))
   expect selection(tab).ends_with(", {p95 / 100 * 10} ms or more")
   tab.click("Clear brush")
   expect selection(tab) == "2,000 of 2,000 requests, any duration"
@@ -133,10 +133,10 @@ test "the slow tail begins at the bar with the 95th percentile" {
 test "a release has its own bars and its own slow tail, and the brush is drawn over that" {
   set_time_limit(120s)
   tab = open_tab("/")
-  tab.click(css(".release:nth-child(2)"))
+  choose_release(tab, "v4.0")
   tab.click("Slow tail")
-  times = traffic.invent(1)[..400].map(request => Int(request.trace.duration)).sorted()
-  first_bar = times[379] / 100
+  times = requests_in("v4.0").map(request => Int(request.trace.duration))
+  first_bar = tail_of(times) / 100
 
   picked = times.count(time => time / 100 >= first_bar)
   expect selection(tab) == "{picked} of 400 requests, {first_bar * 10} ms or more"

@@ -52,6 +52,8 @@ pub fn times_with(requests: [Request], speedups: [Speedup]) -> List<Int> {
   requests.map(request => timed_with(request.trace, speedups).end)
 }
 
+pub fn median_of(times: [Int]) -> Int { times.sorted()[(times.size - 1) / 2] }
+
 // The slowest time that's left once the slowest twentieth are set aside.
 pub fn tail_of(times: [Int]) -> Int { times.sorted().reversed()[times.size / 20] }
 
@@ -59,6 +61,18 @@ pub fn tail_of(times: [Int]) -> Int { times.sorted().reversed()[times.size / 20]
 pub fn Timed.calls(self) -> List<Timed> {
   [self] + (@children + @sent).flat_map(child => child.calls())
 }
+
+pub fn Timed.calls_to(self, operation: Operation) -> List<Timed> {
+  below = (@children + @sent).flat_map(child => child.calls_to(operation))
+  if @operation == operation { [self] + below } else { below }
+}
+
+pub fn Timed.call_to(self, operation: Operation) -> Timed {
+  [only] = @calls_to(operation) else panic("a checkout makes this call just once")
+  only
+}
+
+pub fn Timed.duration(self) -> Int { @end - @start }
 
 // Walks back from the end, each time into the child that ended most recently.
 pub fn Timed.blames(self) -> List<Blame> {

@@ -1,8 +1,8 @@
 import test_tabs { BrowserTab, css, open_tab }
 import ./model { mean_text, times_with }
-import ./planning { add_to_plan, open_with_pair, try_cut }
+import ./page_steps { add_to_plan, choose_release, open_with_pair, try_cut }
+import ./recordings { requests_in }
 import ./replays { Speedup }
-import ./traffic
 
 with test_tabs
 
@@ -49,13 +49,13 @@ test "the suggestions follow the selection, and there are none without one" {
 test "the suggestions follow new traffic" {
   set_time_limit(120s)
   tab = open_with_pair()
-  tab.click(css(".release", showing: "v4.4"))
+  choose_release(tab, "v4.4")
   tab.click("Invent new traffic")
-  requests = traffic.invent(2)[1600..]
+  requests = requests_in("v4.4", seed: 2)
   pair = [Speedup { service: :bank, cut: 50 }, Speedup { service: :fraud, cut: 50 }]
   gain = times_with(requests, pair).sum()
     - times_with(requests, pair + [Speedup { service: :database, cut: 50 }]).sum()
-  expect suggested(tab)[0] == "Database {mean_text(gain, 400)}"
+  expect suggested(tab)[0] == "Database {mean_text(gain, requests.size)}"
 }
 
 test "the suggestions show whole on the narrowest phone" {

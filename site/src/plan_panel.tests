@@ -1,6 +1,6 @@
 import test_tabs { BrowserTab, css, open_tab }
 import ./fitting { Pointer, holds, misfit_widths, open_with, select_longest_figures }
-import ./planning { add_to_plan, open_with_pair, try_cut }
+import ./page_steps { add_to_plan, choose_release, open_with_pair, try_cut }
 import ./services { Service }
 
 with test_tabs
@@ -79,7 +79,7 @@ test "a reload empties the plan" {
   expect planned(tab) == [] and tab.is_disabled("Add to plan")
 }
 
-// Returns each row as the ticket writes it, in ms.
+// Returns each row as "Service (alone, adds, 95th percentile)", in ms.
 fn figures(tab: BrowserTab) -> List<Text> {
   cells = tab.texts(css(".plan td:not(:last-child)")).map(text => text.replace(" ms", ""))
   cells.chunks(5).map(row => "{row[0]} ({row[2..].join(", ")})")
@@ -115,7 +115,7 @@ test "the figures are of the kept cuts, whatever the slider is trying" {
 test "the plan outlasts a release and new traffic, and its figures follow them" {
   set_time_limit(120s)
   tab = open_with_pair()
-  tab.click(css(".release", showing: "v4.4"))
+  choose_release(tab, "v4.4")
   expect figures(tab) == ["Bank (16.0, 16.0, 694.2)", "Fraud (43.1, 87.5, 594.2)"]
   expect total(tab) == ["103.5 ms"]
   tab.click("Invent new traffic")

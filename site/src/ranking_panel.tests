@@ -2,6 +2,8 @@ import random
 import test_tabs { BrowserTab, css, open_tab }
 import ./fitting { Pointer, misfit_widths, open_with }
 import ./model { joint_figures, mean_text, sides, time_of, timed }
+import ./page_steps { choose_release }
+import ./recordings { taking_at_least }
 import ./replays { Speedup }
 import ./services { Service }
 import ./traffic
@@ -12,7 +14,7 @@ test "a brush ranks the services by the chains of just the brushed requests" {
   set_time_limit(120s)
   tab = open_tab("/")
   tab.type("Shortest duration in ms", "700")
-  slow = traffic.invent(1).filter(request => request.trace.duration >= 7000)
+  slow = taking_at_least(traffic.invent(1), ms: 700)
   blames = slow.flat_map(request => timed(request.trace).blames())
   order = Service.all.sorted_by(service => -time_of(blames, service))
 
@@ -81,6 +83,7 @@ fn figures_under(tab: BrowserTab, column: Int) -> List<F64> {
 test "by mouse or keys, any new column has the largest first, and the same one is reversed" {
   set_time_limit(240s)
   tab = open_tab("/")
+  cards = tab.texts(css(".release strong"))
   var rng = random.new(1), sorted_column = 0, is_descending = true
   for _ in 0..40 {
     column = rng.below(headings.size)
@@ -92,7 +95,7 @@ test "by mouse or keys, any new column has the largest first, and the same one i
 
     is_descending = column != sorted_column or not is_descending
     sorted_column = column
-    if rng.chance(0.2) { tab.click(css(".release:nth-child({1 + rng.below(6)})")) }
+    if rng.chance(0.2) { choose_release(tab, cards[rng.below(cards.size)]) }
 
     shown = figures_under(tab, column)
     expect shown.size == 14
@@ -106,7 +109,7 @@ test "by mouse or keys, any new column has the largest first, and the same one i
 test "with Shift, a second column settles ties, and has the largest first too" {
   set_time_limit(120s)
   tab = open_tab("/")
-  tab.click(css(".release", showing: "v4.1"))
+  choose_release(tab, "v4.1")
   tab.type("Shortest duration in ms", "600")
 
   // These requests wait for none of the three.
@@ -128,7 +131,7 @@ test "the ranking doesn't scroll sideways at 320, 900 or 1230 pixels" {
   tab = open_tab("/")
   tab.resize(each(320, 900, 1230), 900)
   expect not tab.overflows_horizontally(css(".ranking"))
-  tab.click(css(".release", showing: "v4.1"))
+  choose_release(tab, "v4.1")
   tab.type("Shortest duration in ms", "600")
   expect not tab.overflows_horizontally(css(".ranking"))
 }
@@ -146,7 +149,7 @@ test "the ranking shows whole in a window of any width, however it's selected an
   (release, shortest, is_sorted_by_all) =
     each(("All", "0", false), ("v4.1", "600", true), ("v4.3", "900", false), ("v4.0", "1000", true))
   tab = open_with(each(Pointer.mouse, Pointer.finger))
-  tab.click(css(".release", showing: release))
+  choose_release(tab, release)
   tab.type("Shortest duration in ms", shortest)
 
   // Each heading that's sorted by is numbered, so they're widest when all are.
@@ -180,16 +183,16 @@ test "the totals' waits make up the average, and the findings still name service
 test "the totals follow the release" {
   set_time_limit(120s)
   tab = open_tab("/")
-  tab.click(css(".release", showing: "v4.2"))
+  choose_release(tab, "v4.2")
   expect totals_in(tab)[0] == "222.4" and totals_in(tab)[3..] == ["227.6", "394.4", "99.7"]
-  tab.click(css(".release", showing: "v4.3"))
+  choose_release(tab, "v4.3")
   expect totals_in(tab)[0] == "366.7" and totals_in(tab)[3..] == ["126.8", "394.4", "40.7"]
 }
 
 test "the totals follow the brush, and not the plan or the slider" {
   set_time_limit(120s)
   tab = open_tab("/")
-  tab.click(css(".release", showing: "v4.0"))
+  choose_release(tab, "v4.0")
   tab.type("Shortest duration in ms", "440")
   tab.type("Longest duration in ms", "450")
   expect tab.texts(css("#selection")) == ["14 of 400 requests, 440 to 450 ms"]
@@ -210,7 +213,7 @@ test "a total's “Can save” is a replay with all of its services cut, and not
   set_time_limit(120s)
   tab = open_tab("/")
   tab.type("Shortest duration in ms", "700")
-  slow = traffic.invent(1).filter(request => request.trace.duration >= 7000)
+  slow = taking_at_least(traffic.invent(1), ms: 700)
   exact = sides.flat_map(services => joint_figures(slow, services))
   expect tab.texts(css(".total td")).map(text => text.replace(",", ""))
     == exact.map(total => mean_text(total, slow.size))

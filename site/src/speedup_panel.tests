@@ -1,16 +1,30 @@
 import test_tabs { BrowserTab, css, open_tab }
-import ./model { Timed, mean_text, time_of, timed, timed_with }
-import ./planning { add_to_plan, open_with_pair, try_cut }
+import ./model { Timed, mean_text, median_of, tail_of, time_of, timed, timed_with }
+import ./page_steps { add_to_plan, choose_release, open_with_pair, try_cut }
+import ./recordings { requests_in, taking_at_least }
 import ./replays { Percent, Speedup }
 import ./requests { Request }
 import ./traffic
 
 with test_tabs
 
-const first_release = ".release:nth-child(2)"
+const slider_cuts: List<Percent> = List.filled_by(21, step => Percent(5 * step))
+
+fn replayed(requests: [Request], speedups: [Speedup]) -> List<Timed> {
+  requests.map(request => timed_with(request.trace, speedups))
+}
 
 fn with_bank_cut(requests: [Request], cut: Percent) -> List<Timed> {
-  requests.map(request => timed(request.trace, Speedup { service: :bank, cut }))
+  replayed(requests, [Speedup { service: :bank, cut }])
+}
+
+// The chart is 250 units wide, and 100 high from the service's whole wait down to no gain.
+fn curve_height(gain: Int, waited: Int) -> Text {
+  (100.0 - 100.0 * F64(gain) / F64(waited)).to_fixed(1)
+}
+
+fn curve_point(cut: Percent, gain: Int, waited: Int) -> Text {
+  "{(2.5 * F64(cut)).to_fixed(1)},{curve_height(gain, waited)}"
 }
 
 fn wait_for(roots: [Timed], service: Service) -> Int {
@@ -28,9 +42,9 @@ test "the saving, the shifts and the curve are those of the selected traces" {
   tab = open_tab("/")
   tab.type("Service to speed up", "Bank")
   tab.type("Cut its time by", "70")
-  tab.click(css(first_release))
+  choose_release(tab, "v4.0")
   tab.type("Shortest duration in ms", "380")
-  requests = traffic.invent(1)[..400].filter(request => request.trace.duration >= 3800)
+  requests = taking_at_least(requests_in("v4.0"), ms: 380)
   count = requests.size
   (before, after) = (with_bank_cut(requests, 0), with_bank_cut(requests, 70))
   gain = before.sum(root => root.end) - after.sum(root => root.end)
@@ -46,36 +60,36 @@ test "the saving, the shifts and the curve are those of the selected traces" {
     "The whole request −{mean_text(gain, count)}",
   ]
 
-  height = (100.0 - 100.0 * F64(gain) / F64(waited)).to_fixed(1)
-  expect tab.attribute(css(".marker"), "cy") == height
-  expect (tab.attribute(css(".curve"), "points") else "").contains(" 175.0,{height} ")
+  expect tab.attribute(css(".marker"), "cy") == curve_height(gain, waited)
+  expect (tab.attribute(css(".curve"), "points") else "").contains(
+    " {curve_point(70, gain, waited)} "
+  )
   expect tab.is_visible("its whole wait, {mean_text(waited, count)}")
 
   best = before.sum(root => root.end) - with_bank_cut(requests, 100).sum(root => root.end)
   expect tab.has_text(css("figcaption"), "An instant Bank would save {mean_text(best, count)}.")
 }
 
+fn saved_by_fraud(requests: [Request], cut: Percent) -> Int {
+  speedup = Speedup { service: :fraud, cut }
+  requests.sum(request => request.trace.duration - timed(request.trace, speedup).end)
+}
+
 test "the whole curve follows a new service and new traffic, and ends at what it can save" {
   set_time_limit(120s)
   tab = open_tab("/")
-  tab.click(css(".release:nth-child(5)"))
+  choose_release(tab, "v4.3")
   tab.type("Shortest duration in ms", "550")
   tab.click("Speed up Fraud")
   tab.click("Invent new traffic")
-  requests = traffic.invent(2)[1200..1600].filter(request => request.trace.duration >= 5500)
+  requests = taking_at_least(requests_in("v4.3", seed: 2), ms: 550)
   waited = wait_for(requests.map(request => timed(request.trace)), :fraud)
-  gains = List.filled_by(21, step => {
-    speedup = Speedup { service: :fraud, cut: Percent(5 * step) }
-    requests.sum(request => request.trace.duration - timed(request.trace, speedup).end)
-  })
-
-  heights = gains.map(gain => (100.0 - 100.0 * F64(gain) / F64(waited)).to_fixed(1))
-  points = List.filled_by(21, step => "{(12.5 * F64(step)).to_fixed(1)},{heights[step]}")
+  points = slider_cuts.map(cut => curve_point(cut, saved_by_fraud(requests, cut), waited))
   expect tab.attribute(css(".curve"), "points") == points.join(" ")
   expect tab.attribute(css(".marker"), "cx")?.to_float() == 125.0
-  expect tab.attribute(css(".marker"), "cy") == heights[10]
+  expect tab.attribute(css(".marker"), "cy") == curve_height(saved_by_fraud(requests, 50), waited)
 
-  can_save = mean_text(gains[20], requests.size)
+  can_save = mean_text(saved_by_fraud(requests, 100), requests.size)
   expect tab.texts(css("tr:has(.service-fraud) td"))[3] == can_save
   tab.type("Cut its time by", "100")
   expect tab.texts(css(".saving strong")) == [can_save]
@@ -124,17 +138,17 @@ test "a cut redraws the histogram from just the brushed requests" {
   tab.type("Shortest duration in ms", "450")
   tab.type("Service to speed up", "Bank")
   tab.type("Cut its time by", "100")
-  after = with_bank_cut(traffic.invent(1).filter(request => request.trace.duration >= 4500), 100)
+  after = with_bank_cut(taking_at_least(traffic.invent(1), ms: 450), 100)
   for bar in 25..80 by 3 {
     expect tab.attribute(css(".replayed[x='{bar}']"), "height")
       == "{after.count(root => root.end / 100 == bar)}"
   }
 
-  times = after.map(root => root.end).sorted()
+  times = after.map(root => root.end)
   expect tab.texts(css(".percentiles .after")) == [
-    "→ {mean_text(times[(times.size - 1) / 2], 1)}",
+    "→ {mean_text(median_of(times), 1)}",
     "→ {mean_text(times.sum(), times.size)}",
-    "→ {mean_text(times[times.size - times.size / 20 - 1], 1)}",
+    "→ {mean_text(tail_of(times), 1)}",
   ]
 
   tab.type("Cut its time by", "0")
@@ -154,11 +168,11 @@ test "a service that can save next to nothing is still said to be waited for" {
   tab = open_tab("/")
   tab.click("Speed up Recommender")
   instant = Speedup { service: :recommender, cut: 100 }
-  gain =
-    traffic.invent(1).sum(request => request.trace.duration - timed(request.trace, instant).end)
+  requests = traffic.invent(1)
+  gain = requests.sum(request => request.trace.duration - timed(request.trace, instant).end)
   expect tab.has_text(
     css("figcaption"),
-    "An instant Recommender would save {mean_text(gain, 2000)}.",
+    "An instant Recommender would save {mean_text(gain, requests.size)}.",
   )
 }
 
@@ -265,33 +279,30 @@ test "the slider tries a cut in place of the planned one, which is forgotten unl
 test "under a plan, the curve, the shifts and the bars are those of the selected traces" {
   set_time_limit(240s)
   tab = open_tab("/")
-  tab.click(css(".release:nth-child(5)"))
+  choose_release(tab, "v4.3")
   tab.type("Shortest duration in ms", "550")
   add_to_plan(tab, "Email", 20)
   add_to_plan(tab, "Database", 85)
   add_to_plan(tab, "Carrier", 40)
   try_cut(tab, "Recommender", 35)
-  requests = traffic.invent(1)[1200..1600].filter(request => request.trace.duration >= 5500)
+  requests = taking_at_least(requests_in("v4.3"), ms: 550)
   others = [
     Speedup { service: :email, cut: 20 },
     Speedup { service: :database, cut: 85 },
     Speedup { service: :carrier, cut: 40 },
   ]
-  steps = List.filled_by(21, step => {
-    speedup = Speedup { service: :recommender, cut: Percent(5 * step) }
-    requests.map(request => timed_with(request.trace, others + [speedup]))
-  })
-
-  waited = wait_for(steps[0], :recommender)
-  points = List.filled_by(21, step => {
-    gain = steps[0].sum(root => root.end) - steps[step].sum(root => root.end)
-    "{(12.5 * F64(step)).to_fixed(1)},{(100.0 - 100.0 * F64(gain) / F64(waited)).to_fixed(1)}"
+  uncut = replayed(requests, others)
+  waited = wait_for(uncut, :recommender)
+  points = slider_cuts.map(cut => {
+    roots = replayed(requests, others + [Speedup { service: :recommender, cut }])
+    curve_point(cut, uncut.sum(root => root.end) - roots.sum(root => root.end), waited)
   })
 
   expect tab.attribute(css(".curve"), "points") == points.join(" ")
   expect tab.is_visible("its whole wait, {mean_text(waited, requests.size)}")
 
-  (before, after) = (requests.map(request => timed(request.trace)), steps[7])
+  before = replayed(requests, [])
+  after = replayed(requests, others + [Speedup { service: :recommender, cut: 35 }])
   leading: List<Service> = [:email, :database, :carrier, :recommender]
   rest = Service.all
     .filter(other => not leading.has(other))

@@ -1,15 +1,11 @@
 import test_tabs { BoundingBox, BrowserTab, css, open_tab, role, wait }
 import ./fitting { holds }
 import ./model { Timed, mean_text, time_of, timed }
+import ./page_steps { choose_release }
+import ./recordings { by_duration, median_request }
 import ./replays { Speedup }
-import ./requests { Request }
-import ./traffic
 
 with test_tabs
-
-fn by_duration() -> List<Request> {
-  traffic.invent(1).sorted_by(request => request.trace.duration)
-}
 
 fn terms(root: Timed) -> Text {
   blames = root.blames()
@@ -21,7 +17,7 @@ fn shown_sum(tab: BrowserTab) -> Text { tab.texts(css(".sum > *")).join(" ") }
 
 test "the median request is shown first, and its chain adds up to its duration" {
   tab = open_tab("/")
-  request = by_duration()[999]
+  request = median_request()
   root = timed(request.trace)
   expect tab.is_visible("Request {request.number} from {request.release.version}, up close")
   expect shown_sum(tab) == "{terms(root)} = {mean_text(root.end, 1)}"
@@ -36,7 +32,7 @@ test "a speedup replays the request, and its chain moves to another call" {
   tab.type("Cut its time by", "100")
   request = by_duration()[0]
   root = timed(request.trace, Speedup { service: :bank, cut: 100 })
-  (fraud, payments) = (root.children[5], root.children[6])
+  (fraud, payments) = (root.call_to(:assess_risk), root.call_to(:authorize_card))
 
   expect tab.texts(css(".chain .figure"))
     == [mean_text(request.trace.duration, 1), mean_text(root.end, 1)]
@@ -63,12 +59,11 @@ test "a cut of Email shortens its receipt, and not the request" {
   set_time_limit(120s)
   tab = open_tab("/")
   tab.click("Speed up Email")
-  trace = by_duration()[999].trace
-  :wait([order]) = trace.steps[6] else panic("the order is created last")
-  :send(receipt) = order.steps[2] else panic("an order sends a receipt")
+  trace = median_request().trace
+  receipt = timed(trace).call_to(:send_receipt)
 
   expect tab.texts(css(".lane.service-email .figure"))
-    == [mean_text(receipt.duration.ceil_div(2), 1), "not waited for"]
+    == [mean_text(receipt.duration().ceil_div(2), 1), "not waited for"]
   expect tab.texts(css(".chain .figure")) == List.filled(2, mean_text(trace.duration, 1))
 }
 
@@ -94,15 +89,15 @@ test "a call stays folded after the selection has been empty" {
 test "a call stays folded if another is folded while it makes no calls" {
   set_time_limit(120s)
   tab = open_tab("/")
-  tab.click(css(".release:nth-child(2)"))
+  choose_release(tab, "v4.0")
   tab.type("Request by percentile", "0")
   tab.click(css(".lane.service-shipping", showing: "find rates"))
 
   // The last release's fastest request has its rates in the cache, and asks no carrier.
-  tab.click(css(".release:last-child"))
+  choose_release(tab, "v4.4")
   expect tab.count(css("[aria-expanded] .lane.service-shipping")) == 0
   tab.click(css(".lane.service-cart"))
-  tab.click(css(".release:nth-child(2)"))
+  choose_release(tab, "v4.0")
   expect tab.count(css(".lane:is(.service-shipping, .service-carrier)")) == 1
 }
 
@@ -139,7 +134,7 @@ test "Tab reaches the chain, and shows how long its first piece took" {
   set_time_limit(120s)
   tab = open_tab("/")
   tab.focus("Request by percentile")
-  expect tips_after(tab, "tab") == tips_of(timed(by_duration()[999].trace))[..1]
+  expect tips_after(tab, "tab") == tips_of(timed(median_request().trace))[..1]
 }
 
 test "the keys can read all that the page's tooltips say" {
@@ -147,7 +142,7 @@ test "the keys can read all that the page's tooltips say" {
   tab = open_tab("/")
   tab.click("Speed up Database")
   tab.focus("Request by percentile")
-  trace = by_duration()[999].trace
+  trace = median_request().trace
   var reached = 0
   for root in [timed(trace), timed(trace, Speedup { service: :database, cut: 50 })] {
     for at, tip in tips_of(root) {
@@ -183,7 +178,7 @@ test "a piece that any key reaches shows its tooltip, wherever the page was scro
   tab.resize(1280, 500)
   window = BoundingBox { x: 0.0, y: 0.0, width: 1280.0, height: 500.0 }
   tab.click("Speed up Checkout")
-  trace = by_duration()[999].trace
+  trace = median_request().trace
   recorded = tips_of(timed(trace))
   replayed = tips_of(timed(trace, Speedup { service: :checkout, cut: 50 }))
   last = recorded.size - 1

@@ -1,7 +1,8 @@
 import test_tabs { BrowserTab, css, open_tab }
 import ./fitting { select_longest_figures }
 import ./model { mean_text, merged_by_path, time_of, timed }
-import ./traffic
+import ./page_steps { choose_release }
+import ./recordings { requests_in, taking_at_least }
 
 with test_tabs
 
@@ -12,32 +13,31 @@ fn figures_of(tab: BrowserTab, service: Str) -> List<Text> {
 test "the tree has the waits and the durations of the selected release" {
   tab = open_tab("/")
   tab.resize(1440, 1200)
-  tab.click(css(".release:nth-child(2)"))
-  roots = traffic.invent(1)[..400].map(request => timed(request.trace))
-  mean = mean_text(roots.sum(root => root.end), 400)
+  choose_release(tab, "v4.0")
+  roots = requests_in("v4.0").map(request => timed(request.trace))
+  mean = mean_text(roots.sum(root => root.end), roots.size)
   expect figures_of(tab, "checkout") == [mean, mean]
 
-  offers = roots.map(root => root.children[1].children[0])
+  offers = roots.map(root => root.call_to(:match_offers))
   expect figures_of(tab, "promotions") == [
-    mean_text(time_of(roots.flat_map(root => root.blames()), :promotions), 400),
-    mean_text(offers.sum(call => call.end - call.start), 400),
+    mean_text(time_of(roots.flat_map(root => root.blames()), :promotions), roots.size),
+    mean_text(offers.sum(call => call.duration()), roots.size),
   ]
   expect figures_of(tab, "email")[0] == "0.0 ms"
 
   // Each request asks two carriers.
-  carriers = roots.flat_map(root => root.children[3].children)
+  carriers = roots.flat_map(root => root.calls_to(:quote_rate))
   expect figures_of(tab, "carrier")[1]
-    == mean_text(carriers.sum(call => call.end - call.start), 800)
+    == mean_text(carriers.sum(call => call.duration()), 2 * roots.size)
 }
 
 test "every row of a brushed release's tree has its own depth and figures" {
   set_time_limit(120s)
   tab = open_tab("/")
   tab.resize(1440, 1200)
-  tab.click(css(".release:last-child"))
+  choose_release(tab, "v4.4")
   tab.type("Shortest duration in ms", "550")
-  roots =
-    traffic.invent(1)[1600..].map(request => timed(request.trace)).filter(root => root.end >= 5500)
+  roots = taking_at_least(requests_in("v4.4"), ms: 550).map(request => timed(request.trace))
   var expected = List<(Int, Text, Text, Text)>(), shown = List<(Int, Text, Text, Text)>()
   for path, merged in merged_by_path(roots) {
     operation = path[path.size - 1]
@@ -106,10 +106,9 @@ test "a row that isn't called about once a request says how often it is" {
     == ["Database lock row ×3.6", "Carrier quote ×1.7", "Recommender score ×6.0"]
 
   // In the last release most rates are cached, and a slow request often asks the bank twice.
-  tab.click(css(".release:last-child"))
+  choose_release(tab, "v4.4")
   tab.type("Shortest duration in ms", "650")
-  roots =
-    traffic.invent(1)[1600..].map(request => timed(request.trace)).filter(root => root.end >= 6500)
+  roots = taking_at_least(requests_in("v4.4"), ms: 650).map(request => timed(request.trace))
   var expected = List<Text>()
   for path, merged in merged_by_path(roots) {
     operation = path[path.size - 1]

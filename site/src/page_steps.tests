@@ -1,5 +1,10 @@
-// Steps that the page tests share, for making a plan as a person would.
-import test_tabs { BrowserTab, open_tab }
+// Steps that the page tests share, for using the page as a person would.
+import test_tabs { BrowserTab, css, open_tab }
+
+// A release goes by the name on its card, such as "v4.3", or "All".
+pub fn choose_release(tab: BrowserTab, version: Str) {
+  tab.click(css(".release", showing: version))
+}
 
 pub fn try_cut(tab: BrowserTab, service: Str, cut: Int) {
   tab.type("Service to speed up", service)
