@@ -1,5 +1,6 @@
 import test_tabs { css, open_tab }
 import ./model { mean_text, timed }
+import ./page_readings { ranked, saving }
 import ./page_steps { choose_release }
 import ./recordings { requests_in }
 import ./replays { Speedup }
@@ -27,7 +28,7 @@ test "the findings name the busiest service and the best one to speed up, and tr
 
   tab.click(css(".finding:has(.service-database)"))
   tab.type("Cut its time by", "100")
-  expect tab.texts(css(".saving strong")) == [mean_text(best, requests.size)]
+  expect saving(tab) == mean_text(best, requests.size)
 }
 
 test "the findings are about the selected requests" {
@@ -50,8 +51,8 @@ test "the best one to speed up is the shop's, though Bank and Carrier could save
   set_time_limit(120s)
   tab = open_tab("/")
   choose_release(tab, "v4.0")
-  expect tab.texts(css("tr:has(.service-bank) td"))[3] == "77.5 ms"
-  expect tab.texts(css("tr:has(.service-carrier) td"))[3] == "39.2 ms"
+  expect ranked(tab, :bank).can_save == "77.5 ms"
+  expect ranked(tab, :carrier).can_save == "39.2 ms"
   expect tab.texts(css(".finding .answer"))[1] == "Database can save 31.8 ms"
 }
 
@@ -66,7 +67,8 @@ test "neither finding is Bank, where it does the most work and could save the mo
   choose_release(tab, "v4.1")
   tab.type("Shortest duration in ms", "600")
   expect tab.texts(css("#selection")) == ["31 of 400 requests, 600 ms or more"]
-  expect tab.texts(css("tr:has(.service-bank) td"))[2..] == ["323.3 ms", "239.5 ms"]
+  bank = ranked(tab, :bank)
+  expect (bank.work, bank.can_save) == ("323.3 ms", "239.5 ms")
   expect tab.texts(css(".finding .answer"))
     == ["Recommender can save 0.0 ms", "Promotions can save 157.0 ms"]
 }

@@ -1,6 +1,7 @@
 // Measures the bars in a real browser, and compares them with the model's times.
 import test_tabs { BrowserTab, css, open_tab }
 import ./model { Timed, mean_text, time_of, timed }
+import ./page_readings { ranked }
 import ./recordings { median_request, requests_in, taking_at_least }
 import ./replays { Speedup }
 import ./services { Service }
@@ -40,7 +41,7 @@ test "the ranking's bars show the wait inside the work, on the busiest service's
   recommender = roots.sum(root => fanned_out_work(root.call_to(:suggest_extras)))
   waited = time_of(roots.flat_map(root => root.blames()), :carrier)
 
-  expect tab.texts(css("tr:has(.service-carrier) td"))[2] == mean_text(carrier, roots.size)
+  expect ranked(tab, :carrier).work == mean_text(carrier, roots.size)
   expect_bars(tab, ".service.service-carrier", ".pale", [(0, carrier)], recommender)
   expect_bars(tab, ".service.service-carrier", ".solid", [(0, waited)], recommender)
 }

@@ -1,5 +1,6 @@
 import test_tabs { BrowserTab, css, open_tab }
 import ./model { median_of, tail_of }
+import ./page_readings { selection }
 import ./page_steps { choose_release }
 import ./recordings { requests_in }
 import ./traffic
@@ -7,8 +8,6 @@ import ./traffic
 with test_tabs
 
 const plot = ".plot"
-
-fn selection(tab: BrowserTab) -> Text { tab.texts(css("#selection"))[0] }
 
 fn point_at_bar(tab: BrowserTab, bar: Int) {
   width = tab.bounding_box(css(plot)).width

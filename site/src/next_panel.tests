@@ -1,12 +1,11 @@
 import test_tabs { BrowserTab, css, open_tab }
 import ./model { mean_text, times_with }
+import ./page_readings { suggested }
 import ./page_steps { add_to_plan, choose_release, open_with_pair, try_cut }
 import ./recordings { requests_in }
 import ./replays { Speedup }
 
 with test_tabs
-
-fn suggested(tab: BrowserTab) -> List<Text> { tab.texts(css(".suggestions li")) }
 
 test "a fresh page suggests by the average, and the switch goes to the 95th percentile and back" {
   set_time_limit(120s)

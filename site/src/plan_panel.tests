@@ -1,12 +1,12 @@
 import test_tabs { BrowserTab, css, open_tab }
 import ./fitting { Pointer, holds, misfit_widths, open_with, select_longest_figures }
+import ./page_readings { plan_figures, plan_total, saving, selection }
 import ./page_steps { add_to_plan, choose_release, open_with_pair, try_cut }
 import ./services { Service }
 
 with test_tabs
 
 fn planned(tab: BrowserTab) -> List<Text> { tab.texts(css(".plan td:nth-child(-n + 2)")) }
-fn saving(tab: BrowserTab) -> Text { tab.texts(css(".saving strong"))[0] }
 fn slider(tab: BrowserTab) -> Text { tab.value("Cut its time by") }
 
 test "an update keeps its row, and removing the chosen service's row puts the slider at 0%" {
@@ -79,23 +79,15 @@ test "a reload empties the plan" {
   expect planned(tab) == [] and tab.is_disabled("Add to plan")
 }
 
-// Returns each row as "Service (alone, adds, 95th percentile)", in ms.
-fn figures(tab: BrowserTab) -> List<Text> {
-  cells = tab.texts(css(".plan td:not(:last-child)")).map(text => text.replace(" ms", ""))
-  cells.chunks(5).map(row => "{row[0]} ({row[2..].join(", ")})")
-}
-
-fn total(tab: BrowserTab) -> List<Text> { tab.texts(css(".plan-total strong")) }
-
 test "moving a row changes what each adds, and not the total" {
   set_time_limit(120s)
   tab = open_with_pair()
   expect tab.texts(css(".plan th"))[..5] == ["Service", "Cut", "Alone", "Adds", "95th percentile"]
-  expect figures(tab) == ["Bank (45.8, 45.8, 645.3)", "Fraud (17.5, 43.7, 578.9)"]
-  expect total(tab) == ["89.5 ms"]
+  expect plan_figures(tab) == ["Bank (45.8, 45.8, 645.3)", "Fraud (17.5, 43.7, 578.9)"]
+  expect plan_total(tab) == ["89.5 ms"]
   tab.click("Move Fraud up")
-  expect figures(tab) == ["Fraud (17.5, 17.5, 689.7)", "Bank (45.8, 72.1, 578.9)"]
-  expect total(tab) == ["89.5 ms"]
+  expect plan_figures(tab) == ["Fraud (17.5, 17.5, 689.7)", "Bank (45.8, 72.1, 578.9)"]
+  expect plan_total(tab) == ["89.5 ms"]
 }
 
 test "the figures are of the kept cuts, whatever the slider is trying" {
@@ -103,24 +95,24 @@ test "the figures are of the kept cuts, whatever the slider is trying" {
   tab = open_tab("/")
   add_to_plan(tab, "Bank", 50)
   tab.click("Speed up Fraud")
-  expect (total(tab), saving(tab)) == (["45.8 ms"], "89.5 ms")
+  expect (plan_total(tab), saving(tab)) == (["45.8 ms"], "89.5 ms")
   tab.click("Add to plan")
   try_cut(tab, "Bank", 80)
-  expect (total(tab), saving(tab)) == (["89.5 ms"], "115.7 ms")
-  expect figures(tab) == ["Bank (45.8, 45.8, 645.3)", "Fraud (17.5, 43.7, 578.9)"]
+  expect (plan_total(tab), saving(tab)) == (["89.5 ms"], "115.7 ms")
+  expect plan_figures(tab) == ["Bank (45.8, 45.8, 645.3)", "Fraud (17.5, 43.7, 578.9)"]
   tab.click("Update plan")
-  expect figures(tab) == ["Bank (53.5, 53.5, 638.6)", "Fraud (17.5, 62.2, 559.4)"]
+  expect plan_figures(tab) == ["Bank (53.5, 53.5, 638.6)", "Fraud (17.5, 62.2, 559.4)"]
 }
 
 test "the plan outlasts a release and new traffic, and its figures follow them" {
   set_time_limit(120s)
   tab = open_with_pair()
   choose_release(tab, "v4.4")
-  expect figures(tab) == ["Bank (16.0, 16.0, 694.2)", "Fraud (43.1, 87.5, 594.2)"]
-  expect total(tab) == ["103.5 ms"]
+  expect plan_figures(tab) == ["Bank (16.0, 16.0, 694.2)", "Fraud (43.1, 87.5, 594.2)"]
+  expect plan_total(tab) == ["103.5 ms"]
   tab.click("Invent new traffic")
-  expect figures(tab) == ["Bank (12.0, 12.0, 678.5)", "Fraud (41.3, 87.2, 589.7)"]
-  expect total(tab) == ["99.2 ms"]
+  expect plan_figures(tab) == ["Bank (12.0, 12.0, 678.5)", "Fraud (41.3, 87.2, 589.7)"]
+  expect plan_total(tab) == ["99.2 ms"]
   expect tab.has_text(css("figcaption"), "An instant Fraud would add 106.6 ms.")
 }
 
@@ -128,17 +120,17 @@ test "the plan outlasts a brush, and with nothing selected has no figures but ca
   set_time_limit(120s)
   tab = open_with_pair()
   tab.click("Slow tail")
-  expect tab.texts(css("#selection"))[0].starts_with("113 of") and total(tab) == ["186.3 ms"]
+  expect selection(tab).starts_with("113 of") and plan_total(tab) == ["186.3 ms"]
   tab.type("Shortest duration in ms", "0")
   tab.type("Longest duration in ms", "100")
   expect planned(tab) == ["Bank", "50%", "Fraud", "50%"]
-  expect (figures(tab), total(tab)) == (["Bank (–, –, –)", "Fraud (–, –, –)"], [])
+  expect (plan_figures(tab), plan_total(tab)) == (["Bank (–, –, –)", "Fraud (–, –, –)"], [])
 
   add_to_plan(tab, "Cart", 10)
   tab.click("Move Bank down")
   tab.click("Remove Cart")
   tab.click("Clear brush")
-  expect figures(tab) == ["Fraud (17.5, 17.5, 689.7)", "Bank (45.8, 72.1, 578.9)"]
+  expect plan_figures(tab) == ["Fraud (17.5, 17.5, 689.7)", "Bank (45.8, 72.1, 578.9)"]
 }
 
 // Whether each cell is inside the panel, with all of its words, and lies on no other.
@@ -158,7 +150,7 @@ test "a plan of all fourteen services leaves nothing, and shows whole at any wid
   set_time_limit(480s)
   tab = open_tab("/")
   for service in Service.all { add_to_plan(tab, service.label, 100) }
-  expect figures(tab)[12..] == ["Bank (53.9, 160.1, 166.9)", "Carrier (28.5, 109.7, 0.0)"]
+  expect plan_figures(tab)[12..] == ["Bank (53.9, 160.1, 166.9)", "Carrier (28.5, 109.7, 0.0)"]
   expect tab.texts(css(".saving")) == ["449.1 ms saved per request (100.0%)"]
   expect tab.texts(css(".chain + .chain strong")) == ["14 cuts", "0.0 ms"]
   expect tab.texts(css("#next :is(li, .hint)")) == ["Nothing is left to try."]
@@ -204,8 +196,8 @@ test "on a narrow phone, a tap on the middle of “Move up” moves its row" {
   add_to_plan(tab, "Bank", 50)
   add_to_plan(tab, "Fraud", 50)
   tap_middle(tab, "Move Fraud up")
-  expect figures(tab) == ["Fraud (17.5, 17.5, 689.7)", "Bank (45.8, 72.1, 578.9)"]
-  expect total(tab) == ["89.5 ms"]
+  expect plan_figures(tab) == ["Fraud (17.5, 17.5, 689.7)", "Bank (45.8, 72.1, 578.9)"]
+  expect plan_total(tab) == ["89.5 ms"]
 }
 
 test "on a touch screen, a plan of fourteen rows shows its buttons, and a tap removes a row" {
@@ -220,7 +212,7 @@ test "on a touch screen, a plan of fourteen rows shows its buttons, and a tap re
   expect misfits == []
   tab.resize(900, 700)
   tap_middle(tab, "Remove Carrier")
-  expect (figures(tab).size, total(tab)) == (13, ["339.5 ms"])
+  expect (plan_figures(tab).size, plan_total(tab)) == (13, ["339.5 ms"])
 }
 
 // Whether each row's three buttons are inside their own cell, and at least `side` pixels square.

@@ -2,6 +2,7 @@ import random
 import test_tabs { BrowserTab, css, open_tab }
 import ./fitting { Pointer, misfit_widths, open_with }
 import ./model { joint_figures, mean_text, sides, time_of, timed }
+import ./page_readings { ranked_names, ranked_total }
 import ./page_steps { choose_release }
 import ./recordings { taking_at_least }
 import ./replays { Speedup }
@@ -18,7 +19,7 @@ test "a brush ranks the services by the chains of just the brushed requests" {
   blames = slow.flat_map(request => timed(request.trace).blames())
   order = Service.all.sorted_by(service => -time_of(blames, service))
 
-  expect tab.texts(css(".ranking .service-name")) == order.map(service => "{service.label}")
+  expect ranked_names(tab) == order.map(service => "{service.label}")
   expect tab.texts(css(".ranking tr:not(.total) td:nth-child(2)"))
     == order.map(service => mean_text(time_of(blames, service), slow.size))
   expect tab.texts(css(".ranking tr:not(.total) td:nth-child(4)")) == order.map(service => {
@@ -39,7 +40,7 @@ test "an empty selection has no ranking" {
 
 test "Bank and Carrier have rows of their own, far above their callers" {
   tab = open_tab("/")
-  names = tab.texts(css(".ranking .service-name"))
+  names = ranked_names(tab)
   figures = tab.texts(css(".ranking td:not(:first-child)"))
   expect names.size == 14
   expect [0, 1, 2, 8, 9].map(at => "{names[at]}: {figures[3 * at..3 * at + 3].join(", ")}") == [
@@ -61,16 +62,14 @@ test "only Bank and Carrier say that they're outside, to a screen reader too" {
     == ["Speed up Bank, outside the shop", "Speed up Carrier, outside the shop"]
 }
 
-fn names_in(tab: BrowserTab) -> List<Text> { tab.texts(css(".ranking .service-name")) }
-
 test "a click on a column puts the largest first, and another reverses that" {
   tab = open_tab("/")
   tab.click("Can save")
-  expect names_in(tab)[..3] == ["Database", "Bank", "Carrier"]
+  expect ranked_names(tab)[..3] == ["Database", "Bank", "Carrier"]
   tab.click("Can save")
-  expect names_in(tab)[..2] == ["Email", "Recommender"]
+  expect ranked_names(tab)[..2] == ["Email", "Recommender"]
   tab.click("Work")
-  expect names_in(tab)[..3] == ["Recommender", "Database", "Carrier"]
+  expect ranked_names(tab)[..3] == ["Recommender", "Database", "Carrier"]
 }
 
 const headings: List<Text> = ["Waited", "Work", "Can save"]
@@ -115,15 +114,15 @@ test "with Shift, a second column settles ties, and has the largest first too" {
   // These requests wait for none of the three.
   tab.press_in("Work", "shift+enter")
   expect figures_under(tab, 0)[11..] == [0.0, 0.0, 0.0]
-  expect names_in(tab)[11..] == ["Recommender", "Email", "Inventory"]
+  expect ranked_names(tab)[11..] == ["Recommender", "Email", "Inventory"]
   expect last_rows(tab) == total_names
   tab.press_in("Work", "shift+enter")
-  expect names_in(tab)[11..] == ["Inventory", "Email", "Recommender"]
+  expect ranked_names(tab)[11..] == ["Inventory", "Email", "Recommender"]
   expect last_rows(tab) == total_names
 
   tab.click("Work")
   expect tab.texts(css("th[aria-sort]")) == ["Work"]
-  expect names_in(tab)[..2] == ["Bank", "Recommender"]
+  expect ranked_names(tab)[..2] == ["Bank", "Recommender"]
 }
 
 test "the ranking doesn't scroll sideways at 320, 900 or 1230 pixels" {
@@ -166,16 +165,12 @@ fn last_rows(tab: BrowserTab) -> List<Text> {
   tab.texts(css(".ranking tbody tr:nth-child(n + 15) > :first-child"))
 }
 
-// Returns the shop's three figures and then those for outside, without their unit.
-fn totals_in(tab: BrowserTab) -> List<Text> {
-  tab.texts(css(".total td")).map(text => text.replace(" ms", ""))
-}
-
 test "the totals' waits make up the average, and the findings still name services" {
   tab = open_tab("/")
   expect last_rows(tab) == total_names
-  shown = totals_in(tab)
-  expect [shown[0], shown[3], shown[1], shown[4]] == ["252.4", "196.7", "966.9", "354.8"]
+  (shop, outside) = (ranked_total(tab, :shop), ranked_total(tab, :outside))
+  expect (shop.waited, outside.waited) == ("252.4 ms", "196.7 ms")
+  expect (shop.work, outside.work) == ("966.9 ms", "354.8 ms")
   expect tab.texts(css(".percentiles dd"))[1] == "449.1 ms"
   expect tab.texts(css(".finding .service-name")) == ["Recommender", "Database"]
 }
@@ -184,9 +179,11 @@ test "the totals follow the release" {
   set_time_limit(120s)
   tab = open_tab("/")
   choose_release(tab, "v4.2")
-  expect totals_in(tab)[0] == "222.4" and totals_in(tab)[3..] == ["227.6", "394.4", "99.7"]
+  expect ranked_total(tab, :shop).waited == "222.4 ms"
+  expect ranked_total(tab, :outside).all() == ["227.6 ms", "394.4 ms", "99.7 ms"]
   choose_release(tab, "v4.3")
-  expect totals_in(tab)[0] == "366.7" and totals_in(tab)[3..] == ["126.8", "394.4", "40.7"]
+  expect ranked_total(tab, :shop).waited == "366.7 ms"
+  expect ranked_total(tab, :outside).all() == ["126.8 ms", "394.4 ms", "40.7 ms"]
 }
 
 test "the totals follow the brush, and not the plan or the slider" {
@@ -196,17 +193,17 @@ test "the totals follow the brush, and not the plan or the slider" {
   tab.type("Shortest duration in ms", "440")
   tab.type("Longest duration in ms", "450")
   expect tab.texts(css("#selection")) == ["14 of 400 requests, 440 to 450 ms"]
-  recorded: List<Text> = ["109.9", "950.9", "109.9", "335.4", "440.1", "170.9"]
-  expect totals_in(tab) == recorded
+  recorded: List<Text> = ["109.9 ms", "950.9 ms", "109.9 ms", "335.4 ms", "440.1 ms", "170.9 ms"]
+  expect tab.texts(css(".total td")) == recorded
 
   tab.click("Speed up Bank, outside the shop")
   tab.click("Add to plan")
   expect tab.texts(css(".legend .after")) == ["Bank cut 50%"]
-  expect totals_in(tab) == recorded
+  expect tab.texts(css(".total td")) == recorded
   tab.click("Speed up Checkout")
   tab.type("Cut its time by", "100")
   expect tab.texts(css(".legend .after")) == ["2 cuts"]
-  expect totals_in(tab) == recorded
+  expect tab.texts(css(".total td")) == recorded
 }
 
 test "a total's “Can save” is a replay with all of its services cut, and not its rows' sum" {
@@ -226,9 +223,9 @@ test "the totals stay last in either direction, and can't be chosen" {
   set_time_limit(120s)
   tab = open_tab("/")
   tab.click("Work")
-  expect names_in(tab)[0] == "Recommender" and last_rows(tab) == total_names
+  expect ranked_names(tab)[0] == "Recommender" and last_rows(tab) == total_names
   tab.click("Work")
-  expect names_in(tab)[13] == "Recommender" and last_rows(tab) == total_names
+  expect ranked_names(tab)[13] == "Recommender" and last_rows(tab) == total_names
 
   for name in total_names {
     tab.click(css(".total th", text: name))
@@ -246,7 +243,8 @@ test "the totals go with an empty selection, and follow new traffic" {
   tab.click("Clear brush")
   expect total_names.all(name => tab.is_visible(name))
   tab.click("Invent new traffic")
-  expect totals_in(tab)[0] == "248.7" and totals_in(tab)[3..] == ["192.5", "346.6", "79.6"]
+  expect ranked_total(tab, :shop).waited == "248.7 ms"
+  expect ranked_total(tab, :outside).all() == ["192.5 ms", "346.6 ms", "79.6 ms"]
 }
 
 test "a screen reader has each total as a row of the table, with a row header" {
@@ -264,7 +262,8 @@ test "the totals show whole, with each figure on one line under its heading" {
   set_time_limit(120s)
   tab = open_tab("/")
   tab.click("Slow tail")
-  expect totals_in(tab)[1] == "1,158.5" and totals_in(tab)[3..] == ["351.6", "529.1", "238.7"]
+  expect ranked_total(tab, :shop).work == "1,158.5 ms"
+  expect ranked_total(tab, :outside).all() == ["351.6 ms", "529.1 ms", "238.7 ms"]
 
   for width in [320, 900, 1440] {
     tab.resize(width, 900)

@@ -1,5 +1,6 @@
 import test_tabs { BrowserTab, css, open_tab }
 import ./model { Timed, mean_text, median_of, tail_of, time_of, timed, timed_with }
+import ./page_readings { legend, ranked, saving }
 import ./page_steps { add_to_plan, choose_release, open_with_pair, try_cut }
 import ./recordings { requests_in, taking_at_least }
 import ./replays { Percent, Speedup }
@@ -90,9 +91,9 @@ test "the whole curve follows a new service and new traffic, and ends at what it
   expect tab.attribute(css(".marker"), "cy") == curve_height(saved_by_fraud(requests, 50), waited)
 
   can_save = mean_text(saved_by_fraud(requests, 100), requests.size)
-  expect tab.texts(css("tr:has(.service-fraud) td"))[3] == can_save
+  expect ranked(tab, :fraud).can_save == can_save
   tab.type("Cut its time by", "100")
-  expect tab.texts(css(".saving strong")) == [can_save]
+  expect saving(tab) == can_save
 }
 
 fn signed_mean(total: Int, count: Int) -> Text {
@@ -197,14 +198,14 @@ test "halving Payments saves only its own work, and none of the bank's" {
   tab = open_tab("/")
   tab.click("Speed up Payments")
   expect tab.value("Cut its time by") == "50"
-  expect tab.texts(css(".saving strong")) == ["5.1 ms"]
+  expect saving(tab) == "5.1 ms"
 }
 
 test "halving Bank moves the wait to Fraud, and off the Payments that called it" {
   set_time_limit(120s)
   tab = open_tab("/")
   tab.type("Service to speed up", "Bank")
-  expect tab.texts(css(".saving strong")) == ["45.8 ms"]
+  expect saving(tab) == "45.8 ms"
   expect tab.texts(css(".shifts li:not(.total)"))
     == ["Bank −91.5 ms", "Fraud +47.4 ms", "Database +5.2 ms", "Payments −7.0 ms"]
 }
@@ -220,9 +221,6 @@ test "the panel says when the chosen service is outside the shop, even with noth
   tab.type("Service to speed up", "Bank")
   expect tab.texts(css("aside .outside")) == ["Bank is outside the shop."]
 }
-
-fn saving(tab: BrowserTab) -> Text { tab.texts(css(".saving strong"))[0] }
-fn legend(tab: BrowserTab) -> Text { tab.texts(css(".legend .after"))[0] }
 
 test "the plan and the slider's cut are replayed together, and the ranking stays as recorded" {
   set_time_limit(120s)
@@ -245,7 +243,7 @@ test "the plan and the slider's cut are replayed together, and the ranking stays
   ]
   expect tab.is_visible("its whole wait, 109.4 ms")
   expect tab.has_text(css("figcaption"), "An instant Fraud would add 51.9 ms.")
-  expect tab.texts(css("tr:has(.service.service-fraud) td"))[1] == "62.0 ms"
+  expect ranked(tab, :fraud).waited == "62.0 ms"
   expect tab.texts(as_recorded) == recorded
 
   tab.click("Add to plan")
