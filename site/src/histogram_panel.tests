@@ -69,6 +69,20 @@ test "a drag brushes either way, a second slides the brush, and a click outside 
   expect selection(tab) == "2,000 of 2,000 requests, any duration"
 }
 
+test "a click inside the brush leaves it, and a slide keeps its width and stops at the end" {
+  set_time_limit(120s)
+  tab = open_tab("/")
+  tab.type("Shortest duration in ms", "400")
+  tab.type("Longest duration in ms", "600")
+  expect selection(tab) == "934 of 2,000 requests, 400 to 600 ms"
+  press_and_slip(tab, 50.5, 0.0)
+  expect selection(tab) == "934 of 2,000 requests, 400 to 600 ms"
+
+  hold_and_move(tab, 50, 0)
+  tab.pointer_up()
+  expect selection(tab) == "0 of 2,000 requests, 0 to 200 ms"
+}
+
 test "a drag from the last bar and off the end selects that bar" {
   tab = open_tab("/")
   press_and_slip(tab, 99.2, 40.0)
