@@ -123,7 +123,7 @@ These hold for every trace, every selection and every plan, within the limits un
 - The order of "How the wait moves", and that it names no service twice.
 - Which service a finding names in a tie, and the order that the ranking's headings give.
 - That the totals stay last in any sort, can't be chosen, ignore the slider and the plan, and line up under the headings. Their row headers are checked in the markup, and not with a screen reader.
-- That the ranking, both trees and a plan of fourteen rows show whole, with no sideways scrolling. Each is tried at 68 widths, with a mouse and with Chromium's emulated touch screen, in the one font that the tests' machine picks.
+- That the ranking, both trees and a plan of fourteen rows show whole, with no sideways scrolling. Each is tried at 83 widths, with a mouse and with Chromium's emulated touch screen, in the one font that the tests' machine picks.
 - That each key that reaches a piece of a chain shows its tooltip, with the chain above, below or in the window. The page gives the piece the focus a second time for that, which wasn't tried with a screen reader.
 - High contrast and paper, by test/displays.mjs, since a page test can't turn them on. It drives Chromium at 1440 pixels, in light and in dark.
   - With Chromium's emulated forced colors, it reads the pixels of every word, every service's key, whatever is chosen, and each bar that has 7 pixels showing. It doesn't check the histogram's bars, their legend or the curve, and no real system's theme or other browser was tried.

@@ -86,14 +86,6 @@ test "new traffic replaces the traces, and keeps the selection and the speedup" 
   expect tab.texts(css(".legend .after")) == ["Cart cut 50%"]
 }
 
-test "the page fits a phone" {
-  tab = open_tab("/")
-  tab.resize(390, 800)
-  tab.click("Speed up Recommender")
-  expect not tab.overflows_horizontally(css("html"))
-  expect not tab.overflows_horizontally(css(".ranking"))
-}
-
 test "random use breaks nothing" {
   set_time_limit(120s)
   open_tab("/").run_random_steps(40)

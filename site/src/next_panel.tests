@@ -56,11 +56,3 @@ test "the suggestions follow new traffic" {
     - times_with(requests, pair + [Speedup { service: :database, cut: 50 }]).sum()
   expect suggested(tab)[0] == "Database {mean_text(gain, requests.size)}"
 }
-
-test "the suggestions show whole on the narrowest phone" {
-  set_time_limit(120s)
-  tab = open_tab("/")
-  tab.resize(320, 700)
-  expect suggested(tab).size == 3
-  expect not tab.overflows_horizontally(css("html, #next, #next button"))
-}

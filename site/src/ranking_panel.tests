@@ -1,6 +1,5 @@
 import random
 import test_tabs { BrowserTab, css, open_tab }
-import ./fitting { Pointer, misfit_widths, open_with }
 import ./model { joint_figures, mean_text, sides, time_of, timed }
 import ./page_readings { ranked_names, ranked_total }
 import ./page_steps { choose_release }
@@ -125,40 +124,6 @@ test "with Shift, a second column settles ties, and has the largest first too" {
   expect ranked_names(tab)[..2] == ["Bank", "Recommender"]
 }
 
-test "the ranking doesn't scroll sideways at 320, 900 or 1230 pixels" {
-  set_time_limit(120s)
-  tab = open_tab("/")
-  tab.resize(each(320, 900, 1230), 900)
-  expect not tab.overflows_horizontally(css(".ranking"))
-  choose_release(tab, "v4.1")
-  tab.type("Shortest duration in ms", "600")
-  expect not tab.overflows_horizontally(css(".ranking"))
-}
-
-fn fits(tab: BrowserTab) -> Bool {
-  (panel, table) =
-    (tab.bounding_box(css(".panel:has(.ranking)")), tab.bounding_box(css(".ranking table")))
-  panel.x <= table.x
-    and table.x + table.width <= panel.x + panel.width
-    and not tab.overflows_horizontally(css("html, .ranking, .ranking :is(td, button), .total th"))
-}
-
-test "the ranking shows whole in a window of any width, however it's selected and sorted" {
-  set_time_limit(480s)
-  (release, shortest, is_sorted_by_all) =
-    each(("All", "0", false), ("v4.1", "600", true), ("v4.3", "900", false), ("v4.0", "1000", true))
-  tab = open_with(each(Pointer.mouse, Pointer.finger))
-  choose_release(tab, release)
-  tab.type("Shortest duration in ms", shortest)
-
-  // Each heading that's sorted by is numbered, so they're widest when all are.
-  if is_sorted_by_all {
-    for heading in headings { tab.press_in(heading, "shift+enter") }
-  }
-
-  expect misfit_widths(tab, () => fits(tab)) == []
-}
-
 const total_names: List<Text> = ["In the shop", "Outside the shop"]
 
 fn last_rows(tab: BrowserTab) -> List<Text> {
@@ -258,28 +223,10 @@ test "a screen reader has each total as a row of the table, with a row header" {
   ) == ["15", "16", "17"]
 }
 
-test "the totals show whole, with each figure on one line under its heading" {
+test "the totals follow the slow tail, where the shop works for over a second" {
   set_time_limit(120s)
   tab = open_tab("/")
   tab.click("Slow tail")
   expect ranked_total(tab, :shop).work == "1,158.5 ms"
   expect ranked_total(tab, :outside).all() == ["351.6 ms", "529.1 ms", "238.7 ms"]
-
-  for width in [320, 900, 1440] {
-    tab.resize(width, 900)
-    expect fits(tab)
-    columns = tab.bounding_boxes(css(".ranking thead th"))
-    cells = tab.bounding_boxes(css(".total > *"))
-    expect cells.size == 2 * columns.size
-    for at, cell in cells {
-      column = columns[at % columns.size]
-      expect (cell.x - column.x).abs() < 0.5 and (cell.width - column.width).abs() < 0.5
-    }
-
-    // The longest figure ends where those above it do, and is no taller.
-    works = tab.bounding_boxes(css(".ranking td:nth-child(3) > span"))
-    (first, shop) = (works[0], works[14])
-    expect (shop.x + shop.width - first.x - first.width).abs() < 0.5
-    expect (shop.height - first.height).abs() < 0.5
-  }
 }

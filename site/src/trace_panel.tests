@@ -101,22 +101,29 @@ test "a call stays folded if another is folded while it makes no calls" {
   expect tab.count(css(".lane:is(.service-shipping, .service-carrier)")) == 1
 }
 
-test "each call says how it stands to the chain, on a phone and on a tablet" {
+test "each call says how it stands to the chain" {
   set_time_limit(120s)
   tab = open_tab("/")
-  tab.resize(each(320, 390, 768, 1024), 900)
   expect tab.has_text(css(".trace h2"), "Request 649 from")
   expect tab.texts(css(".lane.service-pricing .figure")) == ["64.8 ms", "120.9 ms to spare"]
   expect tab.texts(css(".lane.service-bank .figure")) == ["128.4 ms", "on the chain"]
   expect tab.texts(css(".lane.service-email .figure")) == ["148.1 ms", "not waited for"]
+  expect tab.texts(css(".lane .operation-name", text: "Recommender score")).size == 6
 }
 
-test "each call shows its whole name, on a phone and on a tablet" {
+test "of two requests that tie, the higher number is the slower" {
   set_time_limit(120s)
   tab = open_tab("/")
-  tab.resize(each(320, 390, 768, 1024), 900)
-  expect tab.texts(css(".lane .operation-name", text: "Recommender score")).size == 6
-  expect not tab.overflows_horizontally(css(".lane .operation-name"))
+  tab.type("Shortest duration in ms", "900")
+
+  // These are one customer's requests in two releases, and they tie for the slowest.
+  for (percentile, request) in [(90, 1268), (100, 1668)] {
+    tab.type("Request by percentile", "{percentile}")
+    expect tab.has_text(css(".trace h2"), "Request {request} from")
+    expect tab.texts(css(".chain .figure")) == ["966.7 ms"]
+    expect tab.texts(css("[aria-level='3'] .lane.service-recommender .figure"))[..2]
+      == ["30.8 ms", "621.1 ms to spare"]
+  }
 }
 
 fn tips_after(tab: BrowserTab, key: Str) -> List<Text> {

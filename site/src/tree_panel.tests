@@ -1,6 +1,6 @@
 import test_tabs { BrowserTab, css, open_tab }
-import ./fitting { select_longest_figures }
 import ./model { mean_text, merged_by_path, time_of, timed }
+import ./page_readings { selection }
 import ./page_steps { choose_release }
 import ./recordings { requests_in, taking_at_least }
 
@@ -123,44 +123,18 @@ test "a row that isn't called about once a request says how often it is" {
   expect counted_calls(tab).sorted() == expected.sorted()
 }
 
-test "a count shows whole, in its own row and clear of the bars" {
-  set_time_limit(120s)
+test "all nineteen rows have a name and both figures" {
   tab = open_tab("/")
-  for width in [320, 390, 530, 900, 1440] {
-    tab.resize(width, 900)
-    rows = tab.bounding_boxes(css("[role=treeitem]:has(.count)"))
-    tracks = tab.bounding_boxes(css(".branch:has(.count) .track"))
-    expect rows.size == 3
-    for at, count in tab.bounding_boxes(css(".count")) {
-      expect not count.overlaps(tracks[at])
-      expect rows[at].y <= count.y and count.y + count.height <= rows[at].y + rows[at].height
-    }
-  }
-}
-
-test "all nineteen rows show both figures, on a phone and on a laptop" {
-  set_time_limit(120s)
-  tab = open_tab("/")
-  tab.resize(each(320, 390, 900, 1280), 900)
   expect tab.texts(css(".branch.service-database:has(.count) :is(.call, .figure)"))
     == ["Database lock row ×3.6", "60.6 ms", "39.1 ms"]
   expect figures_of(tab, "email") == ["0.0 ms", "133.6 ms"]
+  expect tab.texts(css(".branch .operation-name")).size == 19
   expect tab.texts(css(".call-rows .branch .figure")).size == 2 * 19
 }
 
-test "all nineteen rows show their whole names, on a phone and on a laptop" {
-  set_time_limit(120s)
+test "the ten slowest requests wait for nearly all of Promotions' time" {
   tab = open_tab("/")
-  tab.resize(each(320, 360, 390, 900, 1280), 900)
-  expect tab.texts(css(".branch .operation-name")).size == 19
-  expect not tab.overflows_horizontally(css(".branch .operation-name"))
-}
-
-test "at 1440 pixels every row is one line, even with figures of over a second" {
-  set_time_limit(120s)
-  tab = open_tab("/")
-  tab.resize(1440, 900)
-  select_longest_figures(tab)
-  expect figures_of(tab, "checkout") == ["1,093.6 ms", "1,093.6 ms"]
-  expect tab.bounding_boxes(css("[role=treeitem]:has(.branch)")).all(row => row.height == 28.0)
+  tab.type("Shortest duration in ms", "900")
+  expect selection(tab).starts_with("10 of")
+  expect figures_of(tab, "promotions") == ["420.6 ms", "429.9 ms"]
 }
