@@ -1,6 +1,5 @@
 // The state that the panels share: the invented traffic, which of it is selected, the plan, and the
 // speedup that the slider is trying.
-import ./forecasts { replayed_durations }
 import ./histograms { average }
 import ./plans { Plan }
 import ./rankings { rank }
@@ -9,6 +8,7 @@ import ./replays { Percent, Speedup, no_cuts }
 import ./requests { profile_of }
 import ./selections { Brush, everything, in_release, under_brush }
 import ./services { Service }
+import ./timings { replayed_durations }
 import ./traffic
 
 var seed = 1

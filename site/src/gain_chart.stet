@@ -2,7 +2,7 @@
 // that the service's wait suggests.
 import ./dashboard
 import ./figures { ms, share }
-import ./forecasts { Gains, cut_step }
+import ./gain_curves { Gains, cut_step }
 import ./replays { Speedup, no_cuts }
 
 // The curve follows just the service and the other cuts, so that moving the slider doesn't work it

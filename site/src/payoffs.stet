@@ -1,10 +1,10 @@
 // What each row of a plan saves a selection of requests, by itself and on top of the rows above it.
 import ./plans { Plan, together }
 import ./replays { Cuts, Speedup, no_cuts }
-import ./requests { Request, are_numbered_in_order }
+import ./requests { Request, are_numbered_in_order, recorded_time, total_time }
 import ./savings { deeper_is_no_worse, nothing_saves_nothing }
 import ./services { Service }
-import ./timings { Timings, is_p95, total_time }
+import ./timings { Timings, is_p95 }
 
 // `alone` and `adds` are totals for the selection, so nothing here has been rounded.
 pub data Payoff { alone: Int, adds: Int, p95: Int }
@@ -34,10 +34,6 @@ pub fn PlanReplays.new(requests: [Request], plan: Plan) -> PlanReplays {
   })
 
   PlanReplays { stages, requests: proof_only(requests), plan: proof_only(plan) }
-}
-
-spec fn recorded_time(requests: [Request]) -> Int {
-  requests.sum(request => request.trace.duration)
 }
 
 spec fn Payoff.is_of(self, selected: [Request], rows: [Speedup], at: Int) -> Bool {

@@ -1,11 +1,11 @@
 import ./model { tail_of, times_with }
-import ./samples { Sketch, Tweak, numbered, plan_of, small_order }
+import ./samples { Sketch, Tweak, numbered, plan_of, two_orders }
 
 const pricing = Speedup { service: :pricing, cut: 100 }
 const shipping = Speedup { service: :shipping, cut: 50 }
 
 fn payoffs_of(rows: [Speedup]) -> Payoffs? {
-  orders = numbered([small_order(), small_order()])
+  orders = two_orders()
   PlanReplays(orders, plan_of(rows)).payoffs(orders)
 }
 

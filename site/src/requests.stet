@@ -3,7 +3,7 @@ import ./chains { waited_for }
 import ./merging { Branch, Node, are_end_to_end, solid_time }
 import ./profiles { Profile, work_in }
 import ./releases { Release }
-import ./replays { Speedup, instant, saved_by }
+import ./replays { Cuts, Speedup, call_time, instant, saved_by }
 import ./services { Service, Side }
 import ./traces { Call }
 
@@ -32,9 +32,18 @@ pub fn are_numbered_in_order(requests: [Request]) -> Bool {
   every at, request in requests { request.number == at + 1 }
 }
 
+// How long the requests take in all, as recorded and then as replayed with some cuts.
+pub spec fn recorded_time(requests: [Request]) -> Int {
+  requests.sum(request => request.trace.duration)
+}
+
+pub spec fn total_time(requests: [Request], cuts: Cuts) -> Int {
+  requests.sum(request => call_time(request.trace, cuts))
+}
+
 pub fn profile_of(requests: [Request]) -> Profile {
   claim result.requests == requests.size
-  claim result.duration == requests.sum(request => request.trace.duration)
+  claim result.duration == recorded_time(requests)
   claim every service: Service {
     result.waited_on(service) == requests.sum(request => waited_for(request.trace, service))
   }
@@ -56,8 +65,7 @@ pub fn profile_of(requests: [Request]) -> Profile {
 
   var total = Profile.empty()
   for at, request in requests {
-    invariant total.requests == at
-      and total.duration == requests[..at].sum(done => done.trace.duration)
+    invariant total.requests == at and total.duration == recorded_time(requests[..at])
 
     total = total.plus(request.profile)
   }
@@ -68,8 +76,8 @@ pub fn profile_of(requests: [Request]) -> Profile {
 // Returns the rows that the page draws for the merged tree.
 pub fn merged_branches(requests: [Request]) -> List<Branch> {
   // The solid parts make up the whole request, and give each service the same wait as the ranking.
-  claim result.sum(row => row.own) == requests.sum(request => request.trace.duration)
-  claim are_end_to_end(result, 0, requests.sum(request => request.trace.duration))
+  claim result.sum(row => row.own) == recorded_time(requests)
+  claim are_end_to_end(result, 0, recorded_time(requests))
   claim every service: Service {
     solid_time(result, service) == requests.sum(request => waited_for(request.trace, service))
   }
@@ -78,7 +86,7 @@ pub fn merged_branches(requests: [Request]) -> List<Branch> {
 }
 
 fn merged_tree(requests: [Request]) -> Node {
-  claim result.waited == requests.sum(request => request.trace.duration)
+  claim result.waited == recorded_time(requests)
   claim every service: Service {
     result.waited_on(service) == requests.sum(request => waited_for(request.trace, service))
   }

@@ -28,6 +28,8 @@ pub fn numbered(traces: [Call]) -> List<Request> {
   List.filled_by(traces.size, at => Request(at + 1, :baseline, traces[at]))
 }
 
+pub fn two_orders() -> List<Request> { numbered([small_order(), small_order()]) }
+
 // Generated traces have few operations and short times, so that ties and repeats are common.
 pub type Kind = Int where 0 <= it < 5
 pub type Brief = Int where 0 <= it <= 12

@@ -1,10 +1,11 @@
 // The controls for shrinking one service's time, and what the selected requests would gain by it.
 import ./dashboard
 import ./figures { ms, share, signed_ms }
-import ./forecasts { cut_step, shifts }
 import ./gain_chart { GainChart }
+import ./gain_curves { cut_step }
 import ./service_name { ServiceName }
 import ./services { Service }
+import ./wait_shifts { shifts }
 
 live saved = dashboard.profile.duration - dashboard.replayed.sum(time => Int(time))
 

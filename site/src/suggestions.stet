@@ -1,9 +1,9 @@
 // Which of the shop's services to try next, by what halving each would gain on top of a plan.
 import ./histograms { average, is_average }
 import ./replays { Cuts, Speedup, call_time }
-import ./requests { Request, are_numbered_in_order }
+import ./requests { Request, are_numbered_in_order, total_time }
 import ./services { Service }
-import ./timings { Timings, is_p95, total_time }
+import ./timings { Timings, is_p95 }
 
 const most_suggestions = 3
 

@@ -1,11 +1,19 @@
-// How long every request takes under some cuts. A plan's figures need dozens of replays, which is
-// too slow to repeat as a brush moves, so each is done once and then read for each selection.
-import ./forecasts { replayed_durations }
+// How long requests take under some cuts.
 import ./histograms { p95_of }
-import ./replays { Cuts, call_time }
-import ./requests { Request, are_numbered_in_order }
+import ./replays { Cuts, call_time, replayed_duration }
+import ./requests { Request, are_numbered_in_order, total_time }
 import ./traces { Ticks }
 
+pub fn replayed_durations(requests: [Request], cuts: Cuts) -> List<Ticks> {
+  claim result.size == requests.size
+  claim every i in 0..requests.size { result[i] == call_time(requests[i].trace, cuts) }
+  claim result.sum(time => Int(time)) == total_time(requests, cuts)
+
+  requests.map(request => replayed_duration(request.trace, cuts))
+}
+
+// A plan's figures need dozens of replays, which is too slow to repeat as a brush moves, so each is
+// done once and then read for each selection.
 pub type Timings {
   in_order: List<Ticks>,
   requests: ProofOnly<List<Request>>,
@@ -43,10 +51,6 @@ pub fn Timings.p95(self, selected: [Request]) -> Int {
   claim if every request in selected { @requests.has(request) } { is_p95(result, selected, @cuts) }
 
   p95_of(selected.map(request => @in_order[request.number - 1]))
-}
-
-pub spec fn total_time(requests: [Request], cuts: Cuts) -> Int {
-  requests.sum(request => call_time(request.trace, cuts))
 }
 
 // It's the shortest of the replayed durations that has at least 95% of them at or below it.

@@ -1,25 +1,17 @@
-// What speedups would do to a whole selection of requests.
-import ./chains { waited_for }
-import ./profiles { waits, waits_add_up }
+// The gain curve, which is what each step of one service's slider saves a selection of requests.
+import ./profiles { waits }
 import ./replays { Cuts, Percent, Speedup, call_time, no_cuts, replay, replayed_duration, saved_by }
-import ./requests { Request, are_numbered_in_order, profile_of }
+import ./requests { Request, are_numbered_in_order, profile_of, recorded_time, total_time }
 import ./savings {
   adds_at_most_its_share, deeper_is_no_worse, leaves_its_wait, nothing_saves_nothing, wait_left,
 }
 import ./services { Service }
-import ./traces { Call, Ticks }
+import ./timings { replayed_durations }
+import ./traces { Call }
 
 // The slider moves in these steps, and the curve has a point at each.
 pub const cut_step = 5
 const curve_size = 100 / cut_step + 1
-
-pub fn replayed_durations(requests: [Request], cuts: Cuts) -> List<Ticks> {
-  claim result.size == requests.size
-  claim every i in 0..requests.size { result[i] == call_time(requests[i].trace, cuts) }
-  claim result.sum(time => Int(time)) == requests.sum(request => call_time(request.trace, cuts))
-
-  requests.map(request => replayed_duration(request.trace, cuts))
-}
 
 // What one service's slider adds to some other cuts, by the request's number. Replaying is too slow
 // to repeat as a brush moves, so it's done once and then added up for each selection.
@@ -137,8 +129,7 @@ pub proof fn curve_is_of_the_replays(gains: Gains, selected: [Request], step: In
   prove every count in 0..=selected.size {
     first = selected[..count]
     first.sum(request => saved_at(request.trace, gains.others, gains.service, step))
-      == first.sum(request => call_time(request.trace, gains.others))
-        - first.sum(request => call_time(request.trace, cuts))
+      == total_time(first, gains.others) - total_time(first, cuts)
   }
 }
 
@@ -165,9 +156,7 @@ proof fn saves_alone(selected: [Request], service: Service, step: Int) {
   spec cuts = Speedup { service, cut: step * cut_step }.alone()
   spec saved = selected.sum(request => saved_at(request.trace, no_cuts, service, step))
   claim saved == selected.sum(request => saved_by(request.trace, cuts))
-  claim saved
-    == selected.sum(request => request.trace.duration)
-      - selected.sum(request => call_time(request.trace, cuts))
+  claim saved == recorded_time(selected) - total_time(selected, cuts)
 
   if selected.last() is some(last) {
     saves_alone(selected[..selected.size - 1], service, step)
@@ -200,67 +189,4 @@ pub proof fn curve_is_under_its_line(
       deeper_is_no_worse(last.trace, others.including(lighter), others.including(speedup))
     }
   }
-}
-
-// How much longer the requests wait for a service after some cuts, in total.
-pub data Shift { key service: Service, change: Int }
-
-spec fn change_in_wait(requests: [Request], cuts: Cuts, service: Service) -> Int {
-  requests.sum(request => waited_for(replay(request.trace, cuts), service))
-    - requests.sum(request => waited_for(request.trace, service))
-}
-
-spec fn change_in_duration(requests: [Request], cuts: Cuts) -> Int {
-  requests.sum(request => call_time(request.trace, cuts))
-    - requests.sum(request => request.trace.duration)
-}
-
-// Returns the `leading` services in their order, and then the others whose wait changes, with the
-// largest first.
-pub fn shifts(requests: [Request], cuts: Cuts, leading: [Service]) -> List<Shift> {
-  claim every shift in result {
-    shift.change == change_in_wait(requests, cuts, shift.service)
-  }
-
-  claim every service in Service.all {
-    if leading.has(service) or change_in_wait(requests, cuts, service) != 0 {
-      any shift in result { shift.service == service }
-    }
-  }
-
-  // The shifts add up exactly to the change in the requests' durations.
-  claim result.sum(shift => shift.change) == change_in_duration(requests, cuts)
-
-  var found = all_shifts(requests, cuts)
-  found.retain(shift => shift.change != 0 or leading.has(shift.service))
-  found.sorted_by(shift => (leading.find(shift.service) else leading.size, -shift.change))
-}
-
-fn all_shifts(requests: [Request], cuts: Cuts) -> List<Shift> {
-  claim result.size == Service.all.size
-  claim every at, shift in result {
-    shift.service == Service.all[at]
-      and shift.change == change_in_wait(requests, cuts, shift.service)
-  }
-
-  claim result.sum(shift => shift.change) == change_in_duration(requests, cuts)
-
-  recorded = profile_of(requests)
-  proof waits_add_up(recorded)
-  var found = Service.all.map(service => Shift { service, change: -recorded.waited_on(service) })
-  for count, request in requests {
-    invariant found.size == Service.all.size
-    invariant every at, shift in found {
-      shift.service == Service.all[at]
-        and shift.change + recorded.waited_on(shift.service)
-          == requests[..count].sum(done => waited_for(replay(done.trace, cuts), shift.service))
-    }
-
-    invariant found.sum(shift => shift.change) + recorded.duration
-      == requests[..count].sum(done => call_time(done.trace, cuts))
-
-    for at, time in waits(replay(request.trace, cuts)) { found[at].change += time }
-  }
-
-  found
 }
