@@ -1,7 +1,8 @@
 // The gain curve, which is what each step of one service's slider saves a selection of requests.
+import ./caches { Cache, were_replayed }
 import ./profiles { waits }
 import ./replays { Cuts, Percent, Speedup, call_time, no_cuts, replay, replayed_duration, saved_by }
-import ./requests { Request, are_numbered_in_order, profile_of, recorded_time, total_time }
+import ./requests { Request, profile_of, recorded_time, total_time }
 import ./savings {
   adds_at_most_its_share, deeper_is_no_worse, leaves_its_wait, nothing_saves_nothing, wait_left,
 }
@@ -13,37 +14,31 @@ import ./traces { Call }
 pub const cut_step = 5
 const curve_size = 100 / cut_step + 1
 
-// What one service's slider adds to some other cuts, by the request's number. Replaying is too slow
-// to repeat as a brush moves, so it's done once and then added up for each selection.
+// What one service's slider adds to some other cuts, for every request.
 pub type Gains {
-  by_request: Map<Int, Prospect>,
+  prospects: Cache<Prospect>,
   requests: ProofOnly<List<Request>>,
   others: ProofOnly<Cuts>,
   service: ProofOnly<Service>,
 }
   claim @others.to(@service) == 0
   claim every request in @requests {
-    @by_request.get(request.number) is some(prospect)
-      and prospect.is_of(request.trace, @others, @service)
+    @prospects.find(request) is some(prospect) and prospect.is_of(request.trace, @others, @service)
   }
 
 // A request's wait for the service once the other cuts are made, and what each step then saves.
 data Prospect { waited: Int, gains: List<Int> }
 
 pub fn Gains.new(requests: [Request], others: Cuts, service: Service) -> Gains {
-  // Two requests with one number would be given the same gains.
-  require are_numbered_in_order(requests)
   require others.to(service) == 0
   claim identical(result.requests, requests) and result.service == service
   claim result.others == others
 
-  var by_request = Map<Int, Prospect>()
-  for request in requests {
-    by_request[request.number] = prospect_of(request.trace, others, service)
-  }
-
   Gains {
-    by_request,
+    prospects: Cache(
+      requests,
+      requests.map(request => prospect_of(request.trace, others, service)),
+    ),
     requests: proof_only(requests),
     others: proof_only(others),
     service: proof_only(service),
@@ -77,15 +72,10 @@ fn prospect_of(trace: Call, others: Cuts, service: Service) -> Prospect {
   Prospect { waited: waits(left)[Int(service)], gains }
 }
 
-fn Gains.of(self, request: Request) -> read Prospect {
-  @by_request.get(request.number) else panic("a selection is of the replayed requests")
-}
-
 // Returns the total time that's saved at each step of the slider, from no cut to a whole one.
 pub fn Gains.curve(self, selected: [Request]) -> List<Int> {
-  spec were_replayed = every request in selected { @requests.has(request) }
   claim (result.size - 1) * cut_step == 100
-  claim if were_replayed {
+  claim if were_replayed(selected, @requests) {
     every step in 0..curve_size {
       result[step] == selected.sum(request => saved_at(request.trace, @others, @service, step))
     }
@@ -93,13 +83,13 @@ pub fn Gains.curve(self, selected: [Request]) -> List<Int> {
 
   var totals = List.filled(curve_size, 0)
   for at, request in selected {
-    invariant if were_replayed {
+    invariant if were_replayed(selected, @requests) {
       every step in 0..curve_size {
         totals[step] == selected[..at].sum(done => saved_at(done.trace, @others, @service, step))
       }
     }
 
-    for i, gain in @of(request).gains { totals[i] += gain }
+    for i, gain in @prospects.of(request).gains { totals[i] += gain }
   }
 
   totals
@@ -107,16 +97,16 @@ pub fn Gains.curve(self, selected: [Request]) -> List<Int> {
 
 // Returns the total wait for the service, which is where the curve's straight line ends.
 pub fn Gains.whole_wait(self, selected: [Request]) -> Int {
-  claim if every request in selected { @requests.has(request) } {
+  claim if were_replayed(selected, @requests) {
     result == selected.sum(request => wait_left(request.trace, @others, @service))
   }
 
-  selected.sum(request => @of(request).waited)
+  selected.sum(request => @prospects.of(request).waited)
 }
 
 // For any selection, the curve agrees with the replayed histogram at each step of the slider.
 pub proof fn curve_is_of_the_replays(gains: Gains, selected: [Request], step: Int) {
-  require every request in selected { gains.requests.has(request) }
+  require were_replayed(selected, gains.requests)
   require 0 <= step < curve_size
 
   spec cuts = gains.others.including(Speedup { service: gains.service, cut: step * cut_step })
@@ -135,7 +125,7 @@ pub proof fn curve_is_of_the_replays(gains: Gains, selected: [Request], step: In
 
 // With no other cuts, it goes by the recorded durations and ends at the ranking's "Can save".
 pub proof fn lone_curve_is_of_the_recording(gains: Gains, selected: [Request], step: Int) {
-  require every request in selected { gains.requests.has(request) }
+  require were_replayed(selected, gains.requests)
   require 0 <= step < curve_size and identical(gains.others, no_cuts)
 
   spec speedup = Speedup { service: gains.service, cut: step * cut_step }

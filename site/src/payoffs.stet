@@ -1,7 +1,8 @@
 // What each row of a plan saves a selection of requests, by itself and on top of the rows above it.
+import ./caches { were_replayed }
 import ./plans { Plan, together }
 import ./replays { Cuts, Speedup, no_cuts }
-import ./requests { Request, are_numbered_in_order, recorded_time, total_time }
+import ./requests { Request, recorded_time, total_time }
 import ./savings { deeper_is_no_worse, nothing_saves_nothing }
 import ./services { Service }
 import ./timings { Timings, is_p95 }
@@ -25,7 +26,6 @@ pub type PlanReplays {
   }
 
 pub fn PlanReplays.new(requests: [Request], plan: Plan) -> PlanReplays {
-  require are_numbered_in_order(requests)
   claim identical(result.requests, requests) and identical(result.plan, plan)
 
   stages = List.filled_by(plan.rows.size, at => Stage {
@@ -47,16 +47,15 @@ spec fn Payoff.is_of(self, selected: [Request], rows: [Speedup], at: Int) -> Boo
 
 // With nothing selected, there are no figures.
 pub fn PlanReplays.payoffs(self, selected: [Request]) -> Payoffs? {
-  spec were_replayed = every request in selected { @requests.has(request) }
   claim (result is none) == selected.is_empty()
-  claim if were_replayed and result is some(found) {
+  claim if were_replayed(selected, @requests) and result is some(found) {
     found.rows.size == @plan.rows.size
       and every at, row in found.rows { row.is_of(selected, @plan.rows, at) }
   }
 
   // The rows' "Adds" sum exactly to the total, which is what replaying the whole plan saves.
   claim if result is some(found) { found.rows.sum(row => row.adds) == found.total }
-  claim if were_replayed and result is some(found) {
+  claim if were_replayed(selected, @requests) and result is some(found) {
     found.total == recorded_time(selected) - total_time(selected, @plan.cuts())
   }
 
@@ -66,7 +65,7 @@ pub fn PlanReplays.payoffs(self, selected: [Request]) -> Payoffs? {
   proof starts_as_recorded(selected)
   for at, stage in @stages {
     invariant rows.size == at and rows.sum(row => row.adds) == recorded - before
-    invariant if were_replayed {
+    invariant if were_replayed(selected, @requests) {
       before == total_time(selected, together(@plan.rows[..at]))
         and every done, row in rows { row.is_of(selected, @plan.rows, done) }
     }

@@ -1,7 +1,8 @@
 // Which of the shop's services to try next, by what halving each would gain on top of a plan.
+import ./caches { were_replayed }
 import ./histograms { average, is_average }
 import ./replays { Cuts, Speedup, call_time }
-import ./requests { Request, are_numbered_in_order, total_time }
+import ./requests { Request, total_time }
 import ./services { Service }
 import ./timings { Timings, is_p95 }
 
@@ -38,7 +39,6 @@ pub type Trials {
 data Trial { service: Service, after: Timings }
 
 pub fn Trials.new(requests: [Request], kept: Cuts) -> Trials {
-  require are_numbered_in_order(requests)
   claim identical(result.requests, requests) and identical(result.kept, kept)
 
   candidates = Service.all.filter(service => is_candidate(service, kept))
@@ -68,17 +68,16 @@ spec fn Suggestion.is_of(self, selected: [Request], kept: Cuts, measure: Measure
 // Returns the gain of each of the shop's services that isn't planned.
 pub fn Trials.gains(self, selected: [Request], measure: Measure) -> List<Suggestion> {
   require not selected.is_empty()
-  spec were_replayed = every request in selected { @requests.has(request) }
   claim result.map(found => found.service)
     == Service.all.filter(service => not service.is_outside and @kept.to(service) == 0)
-  claim if were_replayed {
+  claim if were_replayed(selected, @requests) {
     every found in result { found.is_of(selected, @kept, measure) }
   }
 
   (total, p95) = (@before.total(selected), @before.p95(selected))
   var gains = List<Suggestion>()
   for trial in @trials {
-    invariant if were_replayed {
+    invariant if were_replayed(selected, @requests) {
       every found in gains { found.is_of(selected, @kept, measure) }
     }
 

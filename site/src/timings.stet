@@ -1,7 +1,8 @@
 // How long requests take under some cuts.
+import ./caches { Cache, were_replayed }
 import ./histograms { p95_of }
 import ./replays { Cuts, call_time, replayed_duration }
-import ./requests { Request, are_numbered_in_order, total_time }
+import ./requests { Request, total_time }
 import ./traces { Ticks }
 
 pub fn replayed_durations(requests: [Request], cuts: Cuts) -> List<Ticks> {
@@ -12,15 +13,14 @@ pub fn replayed_durations(requests: [Request], cuts: Cuts) -> List<Ticks> {
   requests.map(request => replayed_duration(request.trace, cuts))
 }
 
-// A plan's figures need dozens of replays, which is too slow to repeat as a brush moves, so each is
-// done once and then read for each selection.
+// Every request's duration under one set of cuts. A plan's figures need dozens of these.
 pub type Timings {
-  in_order: List<Ticks>,
+  durations: Cache<Ticks>,
   requests: ProofOnly<List<Request>>,
   cuts: ProofOnly<Cuts>,
 }
   claim every request in @requests {
-    @in_order.get(request.number - 1) is some(time) and time == call_time(request.trace, @cuts)
+    @durations.find(request) is some(time) and time == call_time(request.trace, @cuts)
   }
 
 pub spec fn Timings.are_of(self, requests: [Request], cuts: Cuts) -> Bool {
@@ -28,29 +28,31 @@ pub spec fn Timings.are_of(self, requests: [Request], cuts: Cuts) -> Bool {
 }
 
 pub fn Timings.new(requests: [Request], cuts: Cuts) -> Timings {
-  require are_numbered_in_order(requests)
   claim result.are_of(requests, cuts)
 
   Timings {
-    in_order: replayed_durations(requests, cuts),
+    durations: Cache(requests, replayed_durations(requests, cuts)),
     requests: proof_only(requests),
     cuts: proof_only(cuts),
   }
 }
 
 pub fn Timings.total(self, selected: [Request]) -> Int {
-  claim if every request in selected { @requests.has(request) } {
-    result == total_time(selected, @cuts)
-  }
+  claim if were_replayed(selected, @requests) { result == total_time(selected, @cuts) }
 
-  selected.sum(request => Int(@in_order[request.number - 1]))
+  selected.sum(request => Int(@durations.of(request)))
 }
 
 pub fn Timings.p95(self, selected: [Request]) -> Int {
   require not selected.is_empty()
-  claim if every request in selected { @requests.has(request) } { is_p95(result, selected, @cuts) }
+  claim if were_replayed(selected, @requests) { is_p95(result, selected, @cuts) }
 
-  p95_of(selected.map(request => @in_order[request.number - 1]))
+  durations = selected.map(request => @durations.of(request))
+  prove if were_replayed(selected, @requests) {
+    every at, request in selected { durations[at] == call_time(request.trace, @cuts) }
+  }
+
+  p95_of(durations)
 }
 
 // It's the shortest of the replayed durations that has at least 95% of them at or below it.

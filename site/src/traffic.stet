@@ -10,8 +10,10 @@ pub const requests_per_release = 400
 // The same seed always gives the same requests. Every release serves the same customers, with the
 // same luck, since chance alone would move an average by more than some releases do.
 pub fn invent(seed: Int, per_release: Size = requests_per_release) -> List<Request> {
-  // The gain curve finds a request by its number, and the merged tree has just one root.
+  // The caches of the gain curve, the plan and "Try next" all find a request by its number.
   claim are_numbered_in_order(result)
+
+  // The merged tree has just one root.
   claim every request in result { request.trace.operation == :place_order }
 
   var requests = List<Request>()
