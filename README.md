@@ -65,12 +65,12 @@ These hold for every trace, every selection and every plan, within the limits un
 
 | Speedups | Where |
 |-|-|
-| A replay has the same calls and steps in the same order. It cuts all of a service's own work just once, even in a call that nobody waits for. A service with no cut keeps all of its work. | replays.stet, savings.stet |
+| A replay has the same calls and steps in the same order. It cuts all of a service's own work just once, even in a call that nobody waits for. A service with no cut keeps all of its work. | replays.stet, work.stet |
 | A replay takes just as long as its shortened steps do, with each wait ending when its slowest call now does. | replays.stet |
 | A cut never ends a wait before a parallel call that its service wasn't holding up. That holds on top of any other cuts too, for the parallel call as they leave it. | savings.stet |
 | A cut of n% saves at most n% of the service's time on the chain, so a service that's off the chain saves nothing. If other services are cut too, that's the chain after their cuts. | savings.stet |
 | Adding or deepening a cut never slows a request, whatever else is cut. | savings.stet |
-| Only "Bank approve" and "Carrier quote" are outside the shop. Their time never counts as a shop service's own work, and no cut to a shop service shortens them. | savings.stet, services.stet |
+| Only "Bank approve" and "Carrier quote" are outside the shop. Their time never counts as a shop service's own work, and no cut to a shop service shortens them. | work.stet, services.stet |
 | Each point of the gain curve is what replaying the selected requests with that cut saves, on top of the other cuts. With no other cuts, it ends at "Can save". | gain_curves.stet |
 | The curve never falls, or rises above its straight line. That line ends at the service's wait once the other cuts are made. | gain_curves.stet, savings.stet |
 | "How the wait moves" works out each service's time on the replayed chains less that on the recorded ones. It misses no change, and the changes add up to the change in duration. | wait_shifts.stet |

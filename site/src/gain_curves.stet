@@ -1,11 +1,10 @@
 // The gain curve, which is what each step of one service's slider saves a selection of requests.
 import ./caches { Cache, were_replayed }
 import ./profiles { waits }
+import ./replayed_chains { leaves_its_wait, wait_left }
 import ./replays { Cuts, Percent, Speedup, call_time, no_cuts, replay, replayed_duration, saved_by }
 import ./requests { Request, profile_of, recorded_time, total_time }
-import ./savings {
-  adds_at_most_its_share, deeper_is_no_worse, leaves_its_wait, nothing_saves_nothing, wait_left,
-}
+import ./savings { adds_at_most_its_share, deeper_is_no_worse, nothing_saves_nothing }
 import ./services { Service }
 import ./timings { replayed_durations }
 import ./traces { Call }

@@ -1,11 +1,12 @@
 // Adds up where the time of some requests went, service by service.
-import ./chains { critical_chain, waited_for, waited_for_in_step, time_in }
+import ./chains { critical_chain, time_in, waited_for }
 import ./replays { Speedup, instant, replayed_duration, saved_by }
 import ./savings {
   deeper_is_no_worse, never_slower, saves_at_most_its_share, side_saves_at_most_its_wait, side_wait,
 }
 import ./services { Service, Side }
-import ./traces { Call, Step }
+import ./traces { Call }
+import ./work { waits_only_for_work, work_by_service, work_in }
 
 const service_count = Service.all.size
 
@@ -71,8 +72,7 @@ pub fn Profile.new(trace: Call) -> Profile {
     deeper_is_no_worse(trace, Speedup { service, cut: 100 }.alone(), instant(service.side()))
   }
 
-  var busy = zeros()
-  add_work(edit busy, trace)
+  busy = work_by_service(trace)
   gain = Service.all.map(service => {
     trace.duration - replayed_duration(trace, Speedup { service, cut: 100 }.alone())
   })
@@ -167,51 +167,6 @@ pub fn waits(trace: Call) -> List<Int> {
   }
 
   totals
-}
-
-// All of a service's own work in a trace, whether or not anybody waited for it.
-pub spec fn work_in(call: Call, service: Service) -> Int {
-  call.steps.sum(step => work_in_step(step, call.operation.service, service))
-}
-
-pub spec fn work_in_step(step: Step, owner: Service, service: Service) -> Int {
-  match step {
-    :work(time) => if owner == service { time } else { 0 }
-    :wait(calls) => calls.sum(call => work_in(call, service))
-    :send(call) => work_in(call, service)
-  }
-}
-
-proof fn waits_only_for_work(call: Call, service: Service) {
-  claim 0 <= waited_for(call, service) <= work_in(call, service)
-
-  owner = call.operation.service
-  prove every step in call.steps {
-    0 <= waited_for_in_step(step, owner, service) <= work_in_step(step, owner, service)
-  } by {
-    if step is :send(child) { waits_only_for_work(child, service) }
-    if step is :wait(calls) {
-      prove every child in calls { 0 <= waited_for(child, service) <= work_in(child, service) } by {
-        waits_only_for_work(child, service)
-      }
-    }
-  }
-}
-
-fn add_work(edit totals: List<Int>, call: Call) {
-  proved require totals.size == service_count
-  claim totals.size == old totals.size
-  claim every service: Service {
-    totals[Int(service)] == (old totals)[Int(service)] + work_in(call, service)
-  }
-
-  for step in call.steps {
-    match step {
-      :work(time) => totals[Int(call.operation.service)] += time
-      :wait(calls) => for child in calls { add_work(edit totals, child) }
-      :send(child) => add_work(edit totals, child)
-    }
-  }
 }
 
 fn add_each(left: [Int], right: [Int]) -> List<Int> {

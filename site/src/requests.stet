@@ -1,11 +1,12 @@
 // A request is a trace, with what the dashboard needs to know about it.
 import ./chains { waited_for }
 import ./merging { Branch, Node, are_end_to_end, solid_time }
-import ./profiles { Profile, work_in }
+import ./profiles { Profile }
 import ./releases { Release }
 import ./replays { Cuts, Speedup, call_time, instant, saved_by }
 import ./services { Service, Side }
 import ./traces { Call }
+import ./work { work_in }
 
 // The profile is worked out once, so that a brush only has to add profiles up. Both it and the
 // trace are frozen, so that a selection shares them.

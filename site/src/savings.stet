@@ -1,9 +1,9 @@
 // What speedups can and can't save, proved for every trace. Nothing here runs.
 import ./chains { waited_for, waited_for_in_step }
-import ./profiles { work_in, work_in_step }
-import ./replays { Cuts, Speedup, call_time, instant, is_replay, longest, no_cuts, step_time }
-import ./services { Operation, Service, Side }
-import ./traces { Call, Step, Ticks, slowest }
+import ./replayed_chains { slowest_left, wait_left, wait_left_in_step }
+import ./replays { Cuts, Speedup, call_time, instant, no_cuts, step_time }
+import ./services { Service, Side }
+import ./traces { Call, Step, slowest }
 
 // However fast a service gets, a wait can't end before a parallel call that it wasn't holding up.
 pub proof fn stops_at_the_next_slowest(
@@ -97,49 +97,6 @@ pub proof fn adds_at_most_its_share(call: Call, others: Cuts, speedup: Speedup) 
   }
 }
 
-// A service's time on the chain that some cuts leave. `leaves_its_wait` shows that it's just that.
-pub spec fn wait_left(call: Call, cuts: Cuts, service: Service) -> Int {
-  call.steps.sum(step => wait_left_in_step(step, call.operation.service, cuts, service))
-}
-
-pub spec fn wait_left_in_step(step: Step, owner: Service, cuts: Cuts, service: Service) -> Int {
-  match step {
-    :work(_) if owner == service => step_time(step, owner, cuts)
-    :wait(calls) if slowest_left(calls, cuts) is some(at) => wait_left(calls[at], cuts, service)
-    else => 0
-  }
-}
-
-pub spec fn slowest_left(calls: [Call], cuts: Cuts) -> Size? {
-  times = calls.map(call => call_time(call, cuts))
-  times.find(longest(times))
-}
-
-pub proof fn leaves_its_wait(replayed: Call, call: Call, cuts: Cuts, service: Service) {
-  require is_replay(replayed, call, cuts)
-  claim replayed.duration == call_time(call, cuts)
-  claim waited_for(replayed, service) == wait_left(call, cuts, service)
-
-  owner = call.operation.service
-  prove every at, step in call.steps {
-    replayed.steps[at].duration() == step_time(step, owner, cuts)
-      and waited_for_in_step(replayed.steps[at], owner, service)
-        == wait_left_in_step(step, owner, cuts, service)
-  } by {
-    if step is :wait(calls) and replayed.steps[at] is :wait(replays) {
-      prove every i in 0..calls.size {
-        replays[i].duration == call_time(calls[i], cuts)
-          and waited_for(replays[i], service) == wait_left(calls[i], cuts, service)
-      } by {
-        leaves_its_wait(replays[i], calls[i], cuts, service)
-      }
-
-      // So both blame the same call for the wait, even in a tie.
-      prove slowest(replays) == slowest_left(calls, cuts)
-    }
-  }
-}
-
 // Even all of a side's services at once save no more than the request waited for them.
 pub proof fn side_saves_at_most_its_wait(call: Call, side: Side) {
   claim call.duration - call_time(call, instant(side)) <= side_wait(call, side)
@@ -218,63 +175,4 @@ pub proof fn deeper_is_no_worse(call: Call, light: Cuts, deep: Cuts) {
       }
     }
   }
-}
-
-// A replay leaves the work of every service with no cut as it was.
-pub proof fn spares_other_services(replayed: Call, call: Call, cuts: Cuts, other: Service) {
-  require is_replay(replayed, call, cuts) and cuts.to(other) == 0
-  claim work_in(replayed, other) == work_in(call, other)
-
-  owner = call.operation.service
-  prove every at, step in call.steps {
-    work_in_step(replayed.steps[at], owner, other) == work_in_step(step, owner, other)
-  } by {
-    if step is :send(sent) and replayed.steps[at] is :send(resent) {
-      spares_other_services(resent, sent, cuts, other)
-    }
-
-    if step is :wait(calls) and replayed.steps[at] is :wait(replays) {
-      prove every i in 0..calls.size { work_in(replays[i], other) == work_in(calls[i], other) } by {
-        spares_other_services(replays[i], calls[i], cuts, other)
-      }
-    }
-  }
-}
-
-// A whole cut leaves none of the service's work, even in a call that nobody waits for.
-pub proof fn leaves_no_work(replayed: Call, call: Call, cuts: Cuts, service: Service) {
-  require is_replay(replayed, call, cuts) and cuts.to(service) == 100
-  claim work_in(replayed, service) == 0
-
-  prove every at, step in call.steps {
-    work_in_step(replayed.steps[at], call.operation.service, service) == 0
-  } by {
-    if step is :send(sent) and replayed.steps[at] is :send(resent) {
-      leaves_no_work(resent, sent, cuts, service)
-    }
-
-    if step is :wait(calls) and replayed.steps[at] is :wait(replays) {
-      prove every i in 0..calls.size { work_in(replays[i], service) == 0 } by {
-        leaves_no_work(replays[i], calls[i], cuts, service)
-      }
-    }
-  }
-}
-
-// Time at the bank or a carrier is never the work of one of the shop's services, or a wait for one,
-// and no cut to one shortens it, whatever else is cut. Every total and every replay is made of such
-// steps.
-pub proof fn outside_time_is_not_the_shops(
-  operation: Operation,
-  time: Ticks,
-  speedup: Speedup,
-  others: Cuts,
-) {
-  require operation is :approve_charge | :quote_rate
-  require not speedup.service.is_outside
-  claim work_in_step(:work(time), operation.service, speedup.service) == 0
-  claim waited_for_in_step(:work(time), operation.service, speedup.service) == 0
-  claim step_time(:work(time), operation.service, speedup.alone()) == time
-  claim step_time(:work(time), operation.service, others.including(speedup))
-    == step_time(:work(time), operation.service, others)
 }
