@@ -1,8 +1,9 @@
 // Adds up where the time of some requests went, service by service.
 import ./chains { critical_chain, time_in, waited_for }
-import ./replays { Speedup, instant, replayed_duration, saved_by }
+import ./replays { Speedup, instant, no_cuts, replayed_duration, saved_by }
 import ./savings {
-  deeper_is_no_worse, never_slower, saves_at_most_its_share, side_saves_at_most_its_wait, side_wait,
+  adds_at_most_its_share, deeper_is_no_worse, nothing_saves_nothing, side_saves_at_most_its_wait,
+  side_wait,
 }
 import ./services { Service, Side }
 import ./traces { Call }
@@ -56,8 +57,9 @@ pub fn Profile.new(trace: Call) -> Profile {
       <= waited_for(trace, service)
       <= work_in(trace, service)
   } by {
-    never_slower(trace, Speedup { service, cut: 100 }.alone())
-    saves_at_most_its_share(trace, Speedup { service, cut: 100 })
+    nothing_saves_nothing(trace)
+    deeper_is_no_worse(trace, no_cuts, Speedup { service, cut: 100 }.alone())
+    adds_at_most_its_share(trace, no_cuts, Speedup { service, cut: 100 })
     waits_only_for_work(trace, service)
   }
 

@@ -1,7 +1,7 @@
 // The critical chain that some cuts leave, in terms of the recorded trace. The proofs about savings
 // use this to speak of a replay's chain without building the replay. Nothing here runs.
 import ./chains { waited_for, waited_for_in_step }
-import ./replays { Cuts, call_time, is_replay, longest, step_time }
+import ./replays { Cuts, call_time, is_replay, is_replayed_step, longest, no_cuts, step_time }
 import ./services { Service }
 import ./traces { Call, Step, slowest }
 
@@ -44,6 +44,21 @@ pub proof fn leaves_its_wait(replayed: Call, call: Call, cuts: Cuts, service: Se
 
       // So both blame the same call for the wait, even in a tie.
       prove slowest(replays) == slowest_left(calls, cuts)
+    }
+  }
+}
+
+pub proof fn is_its_own_replay(call: Call) {
+  claim is_replay(call, call, no_cuts)
+
+  prove every step in call.steps {
+    is_replayed_step(step, step, call.operation.service, no_cuts)
+  } by {
+    if step is :send(sent) { is_its_own_replay(sent) }
+    if step is :wait(calls) {
+      prove every child in calls { is_replay(child, child, no_cuts) } by {
+        is_its_own_replay(child)
+      }
     }
   }
 }

@@ -63,13 +63,7 @@ spec fn Brush.covers(self, duration: Int) -> Bool {
 }
 
 pub fn under_brush(requests: [Request], brush: Brush) -> List<Request> {
-  // Nothing is picked from outside the range that the page names.
-  claim every request in result {
-    request.trace.duration >= brush.low * bar_width
-      and (brush.high == bar_count or request.trace.duration < brush.high * bar_width)
-  }
-
-  // Every request in that range is picked, once and in order.
+  // Every request in the range that the page names is picked, once and in order, and no other is.
   claim result == requests.filter(request => brush.covers(request.trace.duration))
   claim if brush == everything { result == requests }
 

@@ -112,7 +112,6 @@ pub proof fn outside_time_is_not_the_shops(
   require not speedup.service.is_outside
   claim work_in_step(:work(time), operation.service, speedup.service) == 0
   claim waited_for_in_step(:work(time), operation.service, speedup.service) == 0
-  claim step_time(:work(time), operation.service, speedup.alone()) == time
   claim step_time(:work(time), operation.service, others.including(speedup))
     == step_time(:work(time), operation.service, others)
 }
