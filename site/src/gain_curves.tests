@@ -1,3 +1,4 @@
+import ./replays { instant }
 import ./samples { leaf, two_orders }
 
 test "the gain levels off where Shipping becomes the slowest" {
@@ -20,7 +21,7 @@ test "once Pricing is out of its way, Shipping has a wait and a curve of its own
   expect Gains(orders, no_cuts, :shipping).whole_wait(orders) == 0
 
   // An instant Pricing still waits 50 ticks for the Database, and Shipping takes 80.
-  gains = Gains(orders, Speedup { service: :pricing, cut: 100 }.alone(), :shipping)
+  gains = Gains(orders, instant(:pricing), :shipping)
   expect (gains.whole_wait(orders), gains.whole_wait(orders[1..])) == (160, 80)
   expect gains.curve(orders) == List.filled_by(21, step => min(8 * step, 60))
 }

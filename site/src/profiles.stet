@@ -1,9 +1,8 @@
 // Adds up where the time of some requests went, service by service.
 import ./chains { critical_chain, time_in, waited_for }
-import ./replays { Speedup, instant, no_cuts, replayed_duration, saved_by }
+import ./replays { Speedup, instant, instant_side, no_cuts, replayed_duration, saved_by }
 import ./savings {
   adds_at_most_its_share, deeper_is_no_worse, nothing_saves_nothing, side_saves_at_most_its_wait,
-  side_wait,
 }
 import ./services { Service, Side }
 import ./traces { Call }
@@ -46,49 +45,18 @@ pub fn Profile.new(trace: Call) -> Profile {
   claim every service: Service { result.waited_on(service) == waited_for(trace, service) }
   claim every service: Service { result.work_of(service) == work_in(trace, service) }
   claim every service: Service {
-    result.best_gain(service) == saved_by(trace, Speedup { service, cut: 100 }.alone())
+    result.best_gain(service) == saved_by(trace, instant(service))
   }
 
-  claim every side: Side { result.joint_gain(side) == saved_by(trace, instant(side)) }
-
-  prove every service: Service {
-    0
-      <= saved_by(trace, Speedup { service, cut: 100 }.alone())
-      <= waited_for(trace, service)
-      <= work_in(trace, service)
-  } by {
-    nothing_saves_nothing(trace)
-    deeper_is_no_worse(trace, no_cuts, Speedup { service, cut: 100 }.alone())
-    adds_at_most_its_share(trace, no_cuts, Speedup { service, cut: 100 })
-    waits_only_for_work(trace, service)
+  claim every side: Side {
+    result.joint_gain(side) == saved_by(trace, instant_side(side))
   }
 
-  prove every side: Side { saved_by(trace, instant(side)) <= side_wait(trace, side) } by {
-    side_saves_at_most_its_wait(trace, side)
-  }
-
-  prove every service: Service {
-    saved_by(trace, Speedup { service, cut: 100 }.alone())
-      <= saved_by(trace, instant(service.side()))
-  } by {
-    deeper_is_no_worse(trace, Speedup { service, cut: 100 }.alone(), instant(service.side()))
-  }
-
-  busy = work_by_service(trace)
-  gain = Service.all.map(service => {
-    trace.duration - replayed_duration(trace, Speedup { service, cut: 100 }.alone())
-  })
-
-  side_gain = Side.all.map(side => trace.duration - replayed_duration(trace, instant(side)))
   waited = waits(trace)
-  prove every side: Side { side_sum(waited, side) == side_wait(trace, side) } by {
-    sum_same(
-      Service.all,
-      service => if service.side() == side { waited[Int(service)] } else { 0 },
-      service => if service.side() == side { waited_for(trace, service) } else { 0 },
-    )
-  }
-
+  busy = work_by_service(trace)
+  gain = Service.all.map(service => trace.duration - replayed_duration(trace, instant(service)))
+  side_gain = Side.all.map(side => trace.duration - replayed_duration(trace, instant_side(side)))
+  proof figures_are_in_order(trace, waited)
   Profile { requests: 1, duration: trace.duration, waited, busy, gain, side_gain }
 }
 
@@ -140,6 +108,42 @@ spec fn side_sum(totals: [Int], side: Side) -> Int {
   require totals.size == service_count
 
   Service.all.sum(service => if service.side() == side { totals[Int(service)] } else { 0 })
+}
+
+// One trace's figures are in the order that a Profile claims for them.
+proof fn figures_are_in_order(trace: Call, waited: [Int]) {
+  require waited.size == service_count
+  require every service: Service { waited[Int(service)] == waited_for(trace, service) }
+  claim every service: Service {
+    0 <= saved_by(trace, instant(service)) <= waited_for(trace, service) <= work_in(trace, service)
+      and saved_by(trace, instant(service)) <= saved_by(trace, instant_side(service.side()))
+  }
+
+  claim every side: Side {
+    saved_by(trace, instant_side(side)) <= side_sum(waited, side)
+  }
+
+  nothing_saves_nothing(trace)
+  prove every service: Service {
+    0 <= saved_by(trace, instant(service)) <= waited_for(trace, service) <= work_in(trace, service)
+      and saved_by(trace, instant(service)) <= saved_by(trace, instant_side(service.side()))
+  } by {
+    deeper_is_no_worse(trace, no_cuts, instant(service))
+    adds_at_most_its_share(trace, no_cuts, Speedup { service, cut: 100 })
+    waits_only_for_work(trace, service)
+    deeper_is_no_worse(trace, instant(service), instant_side(service.side()))
+  }
+
+  prove every side: Side {
+    saved_by(trace, instant_side(side)) <= side_sum(waited, side)
+  } by {
+    side_saves_at_most_its_wait(trace, side)
+    sum_same(
+      Service.all,
+      service => if service.side() == side { waited[Int(service)] } else { 0 },
+      service => if service.side() == side { waited_for(trace, service) } else { 0 },
+    )
+  }
 }
 
 pub proof fn waits_add_up(profile: Profile) {

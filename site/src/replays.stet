@@ -29,8 +29,17 @@ pub fn Cuts.including(self, speedup: Speedup) -> Cuts {
 
 pub fn Speedup.alone(self) -> Cuts { no_cuts.including(self) }
 
+// One service takes no time, and the others are as recorded. What this saves is its "Can save".
+pub fn instant(service: Service) -> Cuts {
+  claim every other: Service {
+    result.to(other) == if other == service { 100 } else { 0 }
+  }
+
+  Speedup { service, cut: 100 }.alone()
+}
+
 // All of one side's services take no time, and the other side's are as recorded.
-pub fn instant(side: Side) -> Cuts {
+pub fn instant_side(side: Side) -> Cuts {
   claim every service: Service {
     result.to(service) == if service.side() == side { 100 } else { 0 }
   }

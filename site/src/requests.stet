@@ -3,7 +3,7 @@ import ./chains { waited_for }
 import ./merging { Branch, Node, are_end_to_end, solid_time }
 import ./profiles { Profile }
 import ./releases { Release }
-import ./replays { Cuts, Speedup, call_time, instant, saved_by }
+import ./replays { Cuts, call_time, instant, instant_side, saved_by }
 import ./services { Service, Side }
 import ./traces { Call }
 import ./work { work_in }
@@ -20,9 +20,11 @@ pub type Request {
   claim every service: Service { @profile.waited_on(service) == waited_for(@trace, service) }
   claim every service: Service { @profile.work_of(service) == work_in(@trace, service) }
   claim every service: Service {
-    @profile.best_gain(service) == saved_by(@trace, Speedup { service, cut: 100 }.alone())
+    @profile.best_gain(service) == saved_by(@trace, instant(service))
   }
-  claim every side: Side { @profile.joint_gain(side) == saved_by(@trace, instant(side)) }
+  claim every side: Side {
+    @profile.joint_gain(side) == saved_by(@trace, instant_side(side))
+  }
 
 pub fn Request.new(number: Int, release: Release, take trace: Call) -> Request {
   profile = Frozen.of(Profile(trace))
@@ -55,13 +57,12 @@ pub fn profile_of(requests: [Request]) -> Profile {
 
   // "Can save" is just what replaying these requests with a whole cut saves.
   claim every service: Service {
-    result.best_gain(service)
-      == requests.sum(request => saved_by(request.trace, Speedup { service, cut: 100 }.alone()))
+    result.best_gain(service) == requests.sum(request => saved_by(request.trace, instant(service)))
   }
 
   // A total's is what replaying them with a whole cut to each of its services saves.
   claim every side: Side {
-    result.joint_gain(side) == requests.sum(request => saved_by(request.trace, instant(side)))
+    result.joint_gain(side) == requests.sum(request => saved_by(request.trace, instant_side(side)))
   }
 
   var total = Profile.empty()

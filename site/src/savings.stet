@@ -3,7 +3,7 @@ import ./chains { waited_for, waited_for_in_step }
 import ./replayed_chains {
   is_its_own_replay, leaves_its_wait, slowest_left, wait_left, wait_left_in_step,
 }
-import ./replays { Cuts, Speedup, call_time, instant, no_cuts, step_time }
+import ./replays { Cuts, Speedup, call_time, instant_side, no_cuts, step_time }
 import ./services { Service, Side }
 import ./traces { Call, Step, slowest }
 
@@ -89,9 +89,9 @@ pub proof fn nothing_saves_nothing(call: Call) {
 // Even all of a side's services at once save no more than the request waited for them. This has a
 // proof of its own, since each cut moves the chain that `adds_at_most_its_share` goes by.
 pub proof fn side_saves_at_most_its_wait(call: Call, side: Side) {
-  claim call.duration - call_time(call, instant(side)) <= side_wait(call, side)
+  claim call.duration - call_time(call, instant_side(side)) <= side_wait(call, side)
 
-  (owner, cuts) = (call.operation.service, instant(side))
+  (owner, cuts) = (call.operation.service, instant_side(side))
   prove every step in call.steps {
     step.duration() - step_time(step, owner, cuts) <= side_wait_in_step(step, owner, side)
   } by {

@@ -1,5 +1,5 @@
 import ./profiles { Profile }
-import ./replays { Speedup, replay }
+import ./replays { instant, replay }
 import ./requests { profile_of }
 import ./selections { in_release }
 import ./services { Service }
@@ -39,8 +39,8 @@ test "the faster Recommender slows nothing, and gains no more than an instant on
 }
 
 fn saved_by_instant_rates(trace: Call) -> Int {
-  no_carrier = replay(trace, Speedup { service: :carrier, cut: 100 }.alone())
-  trace.duration - replay(no_carrier, Speedup { service: :shipping, cut: 100 }.alone()).duration
+  no_carrier = replay(trace, instant(:carrier))
+  trace.duration - replay(no_carrier, instant(:shipping)).duration
 }
 
 test "a release changes only the work that its card names, and moves checkout that way" (

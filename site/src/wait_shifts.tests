@@ -1,10 +1,10 @@
 import ./plans { together }
-import ./replays { Speedup }
+import ./replays { Speedup, instant }
 import ./samples { Sketch, Tweak, two_orders }
 import ./timings { replayed_durations }
 
 test "the wait moves to Shipping, and off the Database that Pricing called" {
-  expect shifts(two_orders(), Speedup { service: :pricing, cut: 100 }.alone(), [:pricing]) == [
+  expect shifts(two_orders(), instant(:pricing), [:pricing]) == [
     Shift { service: :pricing, change: -100 },
     Shift { service: :shipping, change: 160 },
     Shift { service: :database, change: -100 },
@@ -12,8 +12,7 @@ test "the wait moves to Shipping, and off the Database that Pricing called" {
 }
 
 test "a service that nobody waits for is still listed, with no change" {
-  expect shifts(two_orders(), Speedup { service: :email, cut: 100 }.alone(), [:email])
-    == [Shift { service: :email, change: 0 }]
+  expect shifts(two_orders(), instant(:email), [:email]) == [Shift { service: :email, change: 0 }]
 }
 
 test "the leading services come first and in their order, however their waits change" {
