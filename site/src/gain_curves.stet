@@ -2,7 +2,9 @@
 import ./caches { Cache, were_replayed }
 import ./profiles { waits }
 import ./replayed_chains { leaves_its_wait, wait_left }
-import ./replays { Cuts, Percent, Speedup, call_time, no_cuts, replay, replayed_duration, saved_by }
+import ./replays {
+  Cuts, Percent, Speedup, call_time, instant, no_cuts, replay, replayed_duration, saved_by,
+}
 import ./requests { Request, profile_of, recorded_time, total_time }
 import ./savings { adds_at_most_its_share, deeper_is_no_worse, nothing_saves_nothing }
 import ./services { Service }
@@ -132,11 +134,14 @@ pub proof fn lone_curve_is_of_the_recording(gains: Gains, selected: [Request], s
       and profile_of(selected) returns profile
       and replayed_durations(selected, speedup.alone()) returns replayed {
     curve[step] == profile.duration - replayed.sum(time => Int(time))
-      and curve[curve_size - 1] == profile.best_gain(gains.service)
+      and curve[curve_size - 1] == profile.of(gains.service).can_save
   }
 
   saves_alone(selected, gains.service, step)
   saves_alone(selected, gains.service, curve_size - 1)
+
+  // The slider's last step is the whole cut that "Can save" goes by.
+  prove identical(instant(gains.service), Speedup { service: gains.service, cut: 100 }.alone())
 }
 
 proof fn saves_alone(selected: [Request], service: Service, step: Int) {

@@ -33,7 +33,7 @@ view Finding(label: Str, rank: Rank?) {
       if rank is some(row) {
         <ServiceName service={row.service}/>
         " "
-        <span>"can save {ms(row.gain)}"</span>
+        <span>"can save {ms(row.times.can_save)}"</span>
       } else {
         "–"
       }

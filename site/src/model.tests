@@ -95,7 +95,7 @@ pub fn time_of(blames: [Blame], service: Service) -> Int {
   blames.filter(blame => blame.operation.service == service).sum(blame => blame.end - blame.start)
 }
 
-// Returns the wait, the work and the gain of some services together, in total for the requests.
+// Returns "Waited", "Work" and "Can save" for some services together, in total for the requests.
 pub fn joint_figures(requests: [Request], services: [Service]) -> List<Int> {
   blames = requests.flat_map(request => timed(request.trace).blames())
   whole_cuts = services.map(service => Speedup { service, cut: 100 })

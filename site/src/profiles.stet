@@ -1,4 +1,5 @@
 // Adds up where the time of some requests went, service by service.
+import fields
 import ./chains { critical_chain, time_in, waited_for }
 import ./replays { Speedup, instant, instant_side, no_cuts, replayed_duration, saved_by }
 import ./savings {
@@ -10,98 +11,108 @@ import ./work { waits_only_for_work, work_by_service, work_in }
 
 const service_count = Service.all.size
 
-// Each list has a total for each service. `waited` is its time on critical chains, `busy` is all
-// of its work, and `gain` is what would be saved if its work took no time at all.
-// `side_gain` instead has one for each side: the gain if all of its services took none at once,
-// which can't be found from their own gains.
+// The ranking's three figures. `waited` is a service's time on critical chains, `work` is all of
+// its own work, and `can_save` is what would be saved if that work took no time at all.
+pub data Times { waited: Int, work: Int, can_save: Int }
+
+pub Times is fields.Fields
+
+// The first three lists have a total for each service. A side's `can_save` is for all of its
+// services at once, which can't be found from their own, so it has a list too.
 pub type Profile {
   pub readonly requests: Int,
   pub readonly duration: Int,
   waited: List<Int>,
-  busy: List<Int>,
-  gain: List<Int>,
-  side_gain: List<Int>,
+  work: List<Int>,
+  can_save: List<Int>,
+  pub readonly side_can_save: List<Int>,
 }
   claim @waited.size == service_count
-    and @busy.size == service_count
-    and @gain.size == service_count
-    and @side_gain.size == Side.all.size
+    and @work.size == service_count
+    and @can_save.size == service_count
+    and @side_can_save.size == Side.all.size
   // All of the requests' time is put down to some service, and none of it twice.
   claim @waited.sum() == @duration
   // Nobody is promised more than they were waited for, or waited for longer than they worked.
-  claim every at in 0..service_count { 0 <= @gain[at] <= @waited[at] <= @busy[at] }
+  claim every at in 0..service_count { 0 <= @can_save[at] <= @waited[at] <= @work[at] }
   // A side is promised no more than its wait, and no less than any one of its services is.
-  claim every side: Side { @side_gain[Int(side)] <= side_sum(@waited, side) }
-  claim every service: Service { @gain[Int(service)] <= @side_gain[Int(service.side())] }
+  claim every side: Side { @side_can_save[Int(side)] <= side_sum(@waited, side) }
+  claim every service: Service {
+    @can_save[Int(service)] <= @side_can_save[Int(service.side())]
+  }
   claim @requests >= 0
 
 pub fn Profile.empty() -> Profile {
-  side_gain = List.filled(Side.all.size, 0)
-  Profile { requests: 0, duration: 0, waited: zeros(), busy: zeros(), gain: zeros(), side_gain }
+  side_can_save = List.filled(Side.all.size, 0)
+  Profile {
+    requests: 0,
+    duration: 0,
+    waited: zeros(),
+    work: zeros(),
+    can_save: zeros(),
+    side_can_save,
+  }
 }
 
 pub fn Profile.new(trace: Call) -> Profile {
   claim result.requests == 1 and result.duration == trace.duration
-  claim every service: Service { result.waited_on(service) == waited_for(trace, service) }
-  claim every service: Service { result.work_of(service) == work_in(trace, service) }
+  claim every service: Service { result.of(service).waited == waited_for(trace, service) }
+  claim every service: Service { result.of(service).work == work_in(trace, service) }
   claim every service: Service {
-    result.best_gain(service) == saved_by(trace, instant(service))
+    result.of(service).can_save == saved_by(trace, instant(service))
   }
 
   claim every side: Side {
-    result.joint_gain(side) == saved_by(trace, instant_side(side))
+    result.side_can_save[Int(side)] == saved_by(trace, instant_side(side))
   }
 
   waited = waits(trace)
-  busy = work_by_service(trace)
-  gain = Service.all.map(service => trace.duration - replayed_duration(trace, instant(service)))
-  side_gain = Side.all.map(side => trace.duration - replayed_duration(trace, instant_side(side)))
+  work = work_by_service(trace)
+  can_save = Service.all.map(service => trace.duration - replayed_duration(trace, instant(service)))
+  side_can_save =
+    Side.all.map(side => trace.duration - replayed_duration(trace, instant_side(side)))
   proof figures_are_in_order(trace, waited)
-  Profile { requests: 1, duration: trace.duration, waited, busy, gain, side_gain }
+  Profile { requests: 1, duration: trace.duration, waited, work, can_save, side_can_save }
 }
 
 pub fn Profile.plus(self, other: Profile) -> Profile {
   claim result.duration == @duration + other.duration
   claim every service: Service {
-    result.waited_on(service) == @waited_on(service) + other.waited_on(service)
-      and result.work_of(service) == @work_of(service) + other.work_of(service)
-      and result.best_gain(service) == @best_gain(service) + other.best_gain(service)
+    result.of(service).waited == @of(service).waited + other.of(service).waited
+      and result.of(service).work == @of(service).work + other.of(service).work
+      and result.of(service).can_save == @of(service).can_save + other.of(service).can_save
   }
 
   claim every side: Side {
-    result.joint_gain(side) == @joint_gain(side) + other.joint_gain(side)
+    result.side_can_save[Int(side)] == @side_can_save[Int(side)] + other.side_can_save[Int(side)]
   }
 
   Profile {
     requests: @requests + other.requests,
     duration: @duration + other.duration,
     waited: add_each(@waited, other.waited),
-    busy: add_each(@busy, other.busy),
-    gain: add_each(@gain, other.gain),
-    side_gain: add_each(@side_gain, other.side_gain),
+    work: add_each(@work, other.work),
+    can_save: add_each(@can_save, other.can_save),
+    side_can_save: add_each(@side_can_save, other.side_can_save),
   }
 }
 
-pub fn Profile.waited_on(self, service: Service) -> Int { @waited[Int(service)] }
-pub fn Profile.work_of(self, service: Service) -> Int { @busy[Int(service)] }
-pub fn Profile.best_gain(self, service: Service) -> Int { @gain[Int(service)] }
-
-pub fn Profile.joint_wait(self, side: Side) -> Int {
-  claim result == side_sum(@waited, side)
-
-  Service.all.sum(service => if service.side() == side { @waited_on(service) } else { 0 })
+pub fn Profile.of(self, service: Service) -> Times {
+  at = Int(service)
+  Times { waited: @waited[at], work: @work[at], can_save: @can_save[at] }
 }
 
-pub fn Profile.joint_work(self, side: Side) -> Int {
-  claim result == side_sum(@busy, side) and result >= side_sum(@waited, side)
+pub fn Profile.of_side(self, side: Side) -> Times {
+  claim result.waited == side_sum(@waited, side) and result.work == side_sum(@work, side)
+  claim result.can_save == @side_can_save[Int(side)]
+  claim 0 <= result.can_save <= result.waited <= result.work
 
-  Service.all.sum(service => if service.side() == side { @work_of(service) } else { 0 })
-}
-
-pub fn Profile.joint_gain(self, side: Side) -> Int {
-  claim result >= 0
-
-  @side_gain[Int(side)]
+  services = Service.all.filter(service => service.side() == side)
+  Times {
+    waited: services.sum(service => @of(service).waited),
+    work: services.sum(service => @of(service).work),
+    can_save: @side_can_save[Int(side)],
+  }
 }
 
 spec fn side_sum(totals: [Int], side: Side) -> Int {
@@ -147,16 +158,17 @@ proof fn figures_are_in_order(trace: Call, waited: [Int]) {
 }
 
 pub proof fn waits_add_up(profile: Profile) {
-  claim Service.all.sum(service => profile.waited_on(service)) == profile.duration
+  claim Service.all.sum(service => profile.of(service).waited) == profile.duration
 }
 
 // Every service is in just one total: Bank and Carrier outside, and all of the rest in the shop.
+// `of_side` claims to give just these sums.
 pub proof fn sides_add_up(profile: Profile) {
-  claim profile.joint_wait(:outside) == profile.waited_on(:bank) + profile.waited_on(:carrier)
-  claim profile.joint_wait(:shop) + profile.joint_wait(:outside) == profile.duration
-  claim profile.joint_work(:outside) == profile.work_of(:bank) + profile.work_of(:carrier)
-  claim profile.joint_work(:shop) + profile.joint_work(:outside)
-    == Service.all.sum(service => profile.work_of(service))
+  claim side_sum(profile.waited, :outside) == profile.of(:bank).waited + profile.of(:carrier).waited
+  claim side_sum(profile.waited, :shop) + side_sum(profile.waited, :outside) == profile.duration
+  claim side_sum(profile.work, :outside) == profile.of(:bank).work + profile.of(:carrier).work
+  claim side_sum(profile.work, :shop) + side_sum(profile.work, :outside)
+    == Service.all.sum(service => profile.of(service).work)
 }
 
 // Returns each service's time on the trace's critical chain.

@@ -1,8 +1,9 @@
 // The services, in order of how long the selected requests waited for them.
 import fields
-import extra/data_table { Query, Sort }
+import extra/data_table { Column, Query, Sort }
 import ./dashboard
 import ./figures { ms, share }
+import ./profiles { Times }
 import ./rankings { Rank, Total, totals }
 import ./service_name { ServiceName }
 
@@ -12,21 +13,22 @@ data Line { id: Text, rank: Rank? = none, total: Total? = none }
 
 Line is fields.Fields
 
+const figure_columns: List<Column> = [
+  data_table.column("rank.times.waited", "Waited"),
+  data_table.column("rank.times.work", "Work"),
+  data_table.column("rank.times.can_save", "Can save"),
+]
+
 live lines = dashboard.ranks.map(rank => Line { id: rank.service.name, rank })
   + totals(dashboard.profile).map(total => Line { id: total.side.name, total })
 
-live most_work = dashboard.ranks.map(row => row.work).max() else 0
+live most_work = dashboard.ranks.map(row => row.times.work).max() else 0
 
 pub view RankingPanel() {
   // The table's own order would start each column at the smallest, so it's given this one.
-  var sorts: List<Sort> = [Sort { field: "rank.waited", is_descending: true }]
+  var sorts: List<Sort> = [Sort { field: "rank.times.waited", is_descending: true }]
   live query = Query { sort: @sorts.map(sort => sort.text()).join(",") }
-  live columns = [
-    data_table.column("rank.service", "Service", sortable: false),
-    data_table.column("rank.waited", "Waited"),
-    data_table.column("rank.work", "Work"),
-    data_table.column("rank.gain", "Can save"),
-  ]
+  live columns = [data_table.column("rank.service", "Service", sortable: false)] + figure_columns
   live table = data_table.table(@lines, line => line.id, @columns, @query)
 
   <section class="panel" aria-label="Service ranking">
@@ -76,11 +78,18 @@ fn choose_column(edit sorts: List<Sort>, field: Str, keeps_others: Bool) {
 }
 
 view Cell(row: Rank, field: Text) {
+  if field == "rank.service" {
+    <ServiceBars row={row}/>
+  } else {
+    <Figure times={row.times} field={field}/>
+  }
+}
+
+view Figure(times: Times, field: Text) {
   match field {
-    "rank.waited" => <strong>{ms(row.waited)}</strong>
-    "rank.work" => <span class="muted">{ms(row.work)}</span>
-    "rank.gain" => "{ms(row.gain)}"
-    else => <ServiceBars row={row}/>
+    "rank.times.waited" => <strong>{ms(times.waited)}</strong>
+    "rank.times.work" => <span class="muted">{ms(times.work)}</span>
+    else => "{ms(times.can_save)}"
   }
 }
 
@@ -88,9 +97,9 @@ view Cell(row: Rank, field: Text) {
 view TotalRow(index: Size, total: Total) {
   <tr class="total" aria-rowindex={index + 2}>
     <th scope="row">{total.side.label}</th>
-    <td class="numeric"><strong>{ms(total.waited)}</strong></td>
-    <td class="numeric"><span class="muted">{ms(total.work)}</span></td>
-    <td class="numeric">{ms(total.gain)}</td>
+    for column in figure_columns key column.field {
+      <td class="numeric"><Figure times={total.times} field={column.field}/></td>
+    }
   </tr>
 }
 
@@ -108,8 +117,8 @@ view ServiceBars(row: Rank) {
       if row.service.is_outside { " " <small class="outside muted">"outside"</small> }
     </span>
     <span class="track">
-      <span class="bar pale" style.width="{share(row.work, @most_work)}%"></span>
-      <span class="bar solid" style.width="{share(row.waited, @most_work)}%"></span>
+      <span class="bar pale" style.width="{share(row.times.work, @most_work)}%"></span>
+      <span class="bar solid" style.width="{share(row.times.waited, @most_work)}%"></span>
     </span>
   </button>
 }

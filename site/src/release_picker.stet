@@ -40,7 +40,7 @@ pub view ReleasePicker() {
 view Waits(card: Card) {
   <span class="waits" aria-hidden="true">
     for service in Service.all {
-      waited = average(card.profile.waited_on(service), card.profile.requests)
+      waited = average(card.profile.of(service).waited, card.profile.requests)
       <span
         class="service-{service.name}"
         style.width="{share(waited, @longest_mean)}%"

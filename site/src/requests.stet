@@ -17,13 +17,13 @@ pub type Request {
   profile: Frozen<Profile>,
 }
   claim @profile.requests == 1 and @profile.duration == @trace.duration
-  claim every service: Service { @profile.waited_on(service) == waited_for(@trace, service) }
-  claim every service: Service { @profile.work_of(service) == work_in(@trace, service) }
+  claim every service: Service { @profile.of(service).waited == waited_for(@trace, service) }
+  claim every service: Service { @profile.of(service).work == work_in(@trace, service) }
   claim every service: Service {
-    @profile.best_gain(service) == saved_by(@trace, instant(service))
+    @profile.of(service).can_save == saved_by(@trace, instant(service))
   }
   claim every side: Side {
-    @profile.joint_gain(side) == saved_by(@trace, instant_side(side))
+    @profile.side_can_save[Int(side)] == saved_by(@trace, instant_side(side))
   }
 
 pub fn Request.new(number: Int, release: Release, take trace: Call) -> Request {
@@ -48,21 +48,23 @@ pub fn profile_of(requests: [Request]) -> Profile {
   claim result.requests == requests.size
   claim result.duration == recorded_time(requests)
   claim every service: Service {
-    result.waited_on(service) == requests.sum(request => waited_for(request.trace, service))
+    result.of(service).waited == requests.sum(request => waited_for(request.trace, service))
   }
 
   claim every service: Service {
-    result.work_of(service) == requests.sum(request => work_in(request.trace, service))
+    result.of(service).work == requests.sum(request => work_in(request.trace, service))
   }
 
   // "Can save" is just what replaying these requests with a whole cut saves.
   claim every service: Service {
-    result.best_gain(service) == requests.sum(request => saved_by(request.trace, instant(service)))
+    result.of(service).can_save
+      == requests.sum(request => saved_by(request.trace, instant(service)))
   }
 
   // A total's is what replaying them with a whole cut to each of its services saves.
   claim every side: Side {
-    result.joint_gain(side) == requests.sum(request => saved_by(request.trace, instant_side(side)))
+    result.side_can_save[Int(side)]
+      == requests.sum(request => saved_by(request.trace, instant_side(side)))
   }
 
   var total = Profile.empty()

@@ -35,7 +35,7 @@ test "the faster recommender changes little, two releases are slower and the las
 test "the faster Recommender slows nothing, and gains no more than an instant one could" {
   requests = invent(each(1, 3, 8))
   (before, after) = (profile_in(requests, :baseline), profile_in(requests, :quick_recommender))
-  expect 0 <= before.duration - after.duration <= before.best_gain(:recommender)
+  expect 0 <= before.duration - after.duration <= before.of(:recommender).can_save
 }
 
 fn saved_by_instant_rates(trace: Call) -> Int {
@@ -50,12 +50,12 @@ test "a release changes only the work that its card names, and moves checkout th
   for at in 1..Release.all.size {
     release = Release.all[at]
     (before, after) = (profile_in(requests, Release.all[at - 1]), profile_in(requests, release))
-    changed = Service.all.filter(service => after.work_of(service) != before.work_of(service))
+    changed = Service.all.filter(service => after.of(service).work != before.of(service).work)
     gain = before.duration - after.duration
     match release {
       :baseline => panic("the baseline is the first release")
       :quick_recommender =>
-        expect changed == [:recommender] and 0 <= gain <= before.best_gain(:recommender)
+        expect changed == [:recommender] and 0 <= gain <= before.of(:recommender).can_save
       :serial_locks => expect changed.is_empty() and gain <= 0
       :big_fraud_model => expect changed == [:fraud] and gain <= 0
 

@@ -49,12 +49,12 @@ fn all_shifts(requests: [Request], cuts: Cuts) -> List<Shift> {
 
   recorded = profile_of(requests)
   proof waits_add_up(recorded)
-  var found = Service.all.map(service => Shift { service, change: -recorded.waited_on(service) })
+  var found = Service.all.map(service => Shift { service, change: -recorded.of(service).waited })
   for count, request in requests {
     invariant found.size == Service.all.size
     invariant every at, shift in found {
       shift.service == Service.all[at]
-        and shift.change + recorded.waited_on(shift.service)
+        and shift.change + recorded.of(shift.service).waited
           == requests[..count].sum(done => waited_for(replay(done.trace, cuts), shift.service))
     }
 
