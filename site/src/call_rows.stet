@@ -30,3 +30,6 @@ pub view CallRows(calls: List<CallRow>, edit folded: List<Text>, label: Str, cal
     }
   </tree_view.Rows>
 }
+
+// Lays out a name, a `track` of bars and two `figure`s, for a call or for a line above the calls.
+pub view CallLine(children: view(), ...span) {<span class="call-line" ...>children()</span>}

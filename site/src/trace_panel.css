@@ -1,19 +1,12 @@
 .panel { container-type: inline-size }
 .percentile { display: flex; align-items: center; gap: .5rem; font-size: .75rem; color: var(--muted-foreground) }
 
-/* The columns are measured from the right, so that they line up however deep a row is. */
-.lane {
-  flex: 1;
-  display: grid;
-  grid-template-columns: minmax(0, 1fr) calc(100cqw - 26rem) 4.75rem 7.75rem;
-  align-items: center;
-  font-size: .8125rem;
-  color: var(--muted-foreground);
-}
+/* call_rows.css lays out the lines from these. A name has room for "Recommender score", and the
+   figures for "0,000.0 ms" and "0,000.0 ms to spare". */
+.waterfall { --row-height: 1.375rem; --name-width: 9rem; --first-figure: 4.75rem; --second-figure: 7.75rem }
+.lane { color: var(--muted-foreground) }
 .lane.critical, .chain { color: var(--foreground) }
-.figure { text-align: end; white-space: nowrap }
 .standing { font-size: .75rem }
-.trace :global([role=treeitem]) { height: auto; min-height: 1.375rem }
 .response { position: absolute; inset-block: -6px; border-left: 1px dotted var(--input) }
 
 .chain { margin-bottom: .25rem; padding: .35rem .5rem; border-radius: .4rem; background: var(--muted) }
@@ -32,16 +25,15 @@
   font-size: .8125rem;
 }
 
-/* In a narrow panel the bars go under the words. They're as wide as the deepest row. */
+/* Beside the words, the bars would now have under 18rem, which is too little for a chain. */
 @container (width < 44rem) {
-  .lane { grid-template-columns: minmax(0, 1fr) 4.75rem 7.75rem; padding-block: 2px .25rem }
-  .lane .track { order: 1; grid-column: 1 / -1; justify-self: end; width: calc(100cqw - 4.5rem) }
+  .waterfall { container: narrow-tree / inline-size }
+  .lane { padding-block: 2px .25rem }
   .response { inset-block: 0 }
-  .trace :global([role=treeitem] + [role=treeitem]) { border-top: 1px solid var(--border); border-radius: 0 }
 }
 
 /* On a phone, how a call stands to the chain goes under its time. */
 @container (width < 27rem) {
-  .lane { grid-template-columns: minmax(0, 1fr) auto; column-gap: .25rem }
+  .waterfall .lane { grid-template-columns: minmax(0, 1fr) auto; column-gap: .25rem }
   .standing { grid-column: 1 / -1 }
 }

@@ -2,7 +2,7 @@
 import browser
 import page { Window }
 import widgets/list_keys
-import ./call_rows { CallRow, CallRows }
+import ./call_rows { CallLine, CallRow, CallRows }
 import ./chains { critical_chain }
 import ./dashboard
 import ./figures { ms, share }
@@ -68,7 +68,7 @@ view Waterfall(recorded: Call) {
   // The scale is the recorded trace's, so that a replay is seen to get shorter.
   live scale = timeline(recorded).map(span => span.start + span.duration).max() else 0
 
-  <div>
+  <div class="waterfall">
     <Chain id="recorded-chain" label="Chain as recorded" trace={recorded} scale={@scale}/>
     if dashboard.is_replaying {
       <Chain id="replayed-chain" label={dashboard.cuts.words()} trace={@shown} scale={@scale}/>
@@ -108,7 +108,7 @@ view Chain(id: HtmlName, label: Str, trace: Call, scale: Int) {
     renew_tooltip()
   }
 
-  <div class="lane chain">
+  <CallLine class="lane chain">
     <strong>{label}</strong>
     <span class="track" role="group" aria-label={label}>
       for i, piece in @pieces key i {
@@ -127,11 +127,11 @@ view Chain(id: HtmlName, label: Str, trace: Call, scale: Int) {
       }
     </span>
     <strong class="figure">{ms(trace.duration)}</strong>
-  </div>
+  </CallLine>
 }
 
 view SpanRow(span: Span, response: Int, scale: Int) {
-  <span
+  <CallLine
     class="lane service-{span.operation.service.name}"
     class.critical={span.standing == :critical}
   >
@@ -153,7 +153,7 @@ view SpanRow(span: Span, response: Int, scale: Int) {
     </span>
     <span class="figure">{ms(span.duration)}</span>
     <span class="figure standing">{describe(span.standing)}</span>
-  </span>
+  </CallLine>
 }
 
 fn describe(standing: Standing) -> Text {

@@ -1,33 +1,25 @@
-/* The columns are measured from the right, so that they line up however deep a row is. */
-.branch {
-  flex: 1;
-  display: grid;
-  grid-template-columns: minmax(0, 1fr) calc(100cqw - 25.25rem) 4.1rem 4.1rem;
-  align-items: center;
-  font-size: .8125rem;
-}
 .panel { container-type: inline-size }
-.headings { padding: .5rem; border-bottom: 1px solid var(--border); color: var(--muted-foreground) }
-.figure { text-align: end; white-space: nowrap }
 
-/* A count goes under a name that leaves it no room, and is never cut off with the name. */
+/* call_rows.css lays out the lines from these. A name has room for "Recommender score ×6.0", and a
+   figure for about "0,000.0 ms". */
+.merged { --row-height: 1.75rem; --name-width: 12.55rem; --first-figure: 4.1rem; --second-figure: 4.1rem }
+.headings { padding: .5rem; border-bottom: 1px solid var(--border); color: var(--muted-foreground) }
+
+/* A count goes under a name that leaves it no room. */
 .call { display: flex; flex-wrap: wrap; align-items: baseline; gap: 0 .3em; line-height: 1.15 }
 .count { font-size: .75rem }
-.panel :global([role=treeitem]) { height: auto; min-height: 1.75rem }
 .idle strong { font-weight: 400; color: var(--muted-foreground) }
 
-/* In a narrow panel the bars go under the words. They're as wide as the deepest row. */
+/* Beside the words, the bars would now have under 4.75rem. */
 @container (width < 30rem) {
-  .branch { grid-template-columns: minmax(0, 1fr) 4.2rem 4.2rem }
+  .merged { container: narrow-tree / inline-size; --first-figure: 4.2rem; --second-figure: 4.2rem }
   .branch:not(.headings) { padding-block: .25rem }
-  .track { grid-area: 2 / 1 / auto / -1; justify-self: end; width: calc(100cqw - 4.5rem) }
   .headings .track { display: none }
-  .figure { white-space: normal }
-  .panel :global([role=treeitem] + [role=treeitem]) { border-top: 1px solid var(--border); border-radius: 0 }
+  .merged .branch .figure { white-space: normal }
 }
 
 /* On a phone a name needs the whole first line, so the figures go beside the bars. */
 @container (width < 23rem) {
   .call { grid-column: 1 / -1 }
-  .track { grid-area: auto; width: calc(100cqw - 12.9rem) }
+  .merged .branch .track { order: 0; grid-column: auto; width: var(--beside-figures) }
 }

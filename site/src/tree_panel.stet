@@ -1,5 +1,5 @@
 // The selected requests' traces, merged into one call tree.
-import ./call_rows { CallRow, CallRows }
+import ./call_rows { CallLine, CallRow, CallRows }
 import ./dashboard
 import ./figures { calls_per_request, ms, share }
 import ./histograms { average }
@@ -27,13 +27,13 @@ pub view TreePanel() {
         "A count such as ×2.0 is the calls per request."
       </p>
     </hgroup>
-    <div>
-      <div class="branch headings" aria-hidden="true">
+    <div class="merged">
+      <CallLine class="branch headings" aria-hidden="true">
         <span>"Call"</span>
         <span class="track"></span>
         <span class="figure">"Waited"</span>
         <span class="figure each">"Each call"</span>
-      </div>
+      </CallLine>
       <CallRows calls={@calls} folded={edit @folded} label="Merged calls">
         view call_row(at) { <BranchRow branch={@branches[at]}/> }
       </CallRows>
@@ -46,7 +46,7 @@ view BranchRow(branch: Branch) {
   live whole = dashboard.profile.duration
   live left = share(branch.offset, @whole)
 
-  <span class="branch service-{branch.operation.service.name}" class.idle={branch.waited == 0}>
+  <CallLine class="branch service-{branch.operation.service.name}" class.idle={branch.waited == 0}>
     <span class="call">
       <OperationName operation={branch.operation}/>
       if calls_per_request(branch.calls, dashboard.selected.size) is some(count) {
@@ -67,5 +67,5 @@ view BranchRow(branch: Branch) {
     </span>
     <strong class="figure">{ms(dashboard.per_request(branch.waited))}</strong>
     <span class="figure each muted">{ms(average(branch.elapsed, branch.calls))}</span>
-  </span>
+  </CallLine>
 }
