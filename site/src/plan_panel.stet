@@ -33,6 +33,7 @@ live lines = List.filled_by(dashboard.plan.rows.size, at => {
 })
 
 pub view PlanPanel() {
+  // plan_panel.css knows these by their order.
   live columns = [
     data_table.column("service", "Service", sortable: false),
     data_table.column("cut", "Cut", sortable: false),
