@@ -1,9 +1,6 @@
 // One of the selected requests, drawn against the clock with its critical chain picked out.
-import browser
-import page { Window }
-import widgets/list_keys
 import ./call_rows { CallLine, CallRow, CallRows }
-import ./chains { critical_chain }
+import ./chain_line { ChainLine }
 import ./dashboard
 import ./figures { ms, share }
 import ./profiles { waits }
@@ -69,9 +66,9 @@ view Waterfall(recorded: Call) {
   live scale = timeline(recorded).map(span => span.start + span.duration).max() else 0
 
   <div class="waterfall">
-    <Chain id="recorded-chain" label="Chain as recorded" trace={recorded} scale={@scale}/>
+    <ChainLine id="recorded-chain" label="Chain as recorded" trace={recorded} scale={@scale}/>
     if dashboard.is_replaying {
-      <Chain id="replayed-chain" label={dashboard.cuts.words()} trace={@shown} scale={@scale}/>
+      <ChainLine id="replayed-chain" label={dashboard.cuts.words()} trace={@shown} scale={@scale}/>
     }
     <CallRows calls={@calls} folded={edit @folded} label="The request's calls">
       view call_row(at) {
@@ -80,54 +77,6 @@ view Waterfall(recorded: Call) {
     </CallRows>
   </div>
   <Sum trace={@shown}/>
-}
-
-// Call this for any key that may reach a piece. A key or a scroll hides a tooltip until the focus
-// comes again. So this gives the piece the focus again, once the browser has scrolled to it.
-pub action renew_tooltip() {
-  restart if running
-
-  _ = await Window.next_frame()
-  piece = document.query_selector(".chain .bar:focus-visible") else return
-  piece.blur()
-  piece.focus(prevent_scroll: true)
-}
-
-// Tab stops at a chain's first piece, and the arrows go along it to show each tooltip.
-view Chain(id: HtmlName, label: Str, trace: Call, scale: Int) {
-  live pieces = critical_chain(trace)
-
-  fn go_from(at: Size, event: KeyEvent) {
-    // With an arrow, these are the browser's Back and Forward.
-    if event.alt or event.meta { return }
-    move = list_keys.move_for(event.key, :row) else return
-    event.prevent_default()
-    next = list_keys.item_after(move, at, @pieces.size, :stop, _ => true) else at
-    Window.focus("{id}-{next}")
-    Window.scroll_into_view("{id}-{next}")  // At an end the focus stays, and so scrolls nothing.
-    renew_tooltip()
-  }
-
-  <CallLine class="lane chain">
-    <strong>{label}</strong>
-    <span class="track" role="group" aria-label={label}>
-      for i, piece in @pieces key i {
-        tip = "{piece.service.label}: {ms(piece.duration())}"
-        <span
-          id="{id}-{i}"
-          class="bar service-{piece.service.name}"
-          style.left="{share(piece.start, scale)}%"
-          style.width="{share(piece.duration(), scale)}%"
-          role="img"
-          aria-label={tip}
-          data-tip={tip}
-          tabindex={if i == 0 { 0 } else { -1 }}
-          on.keydown={go_from(i, event)}
-        ></span>
-      }
-    </span>
-    <strong class="figure">{ms(trace.duration)}</strong>
-  </CallLine>
 }
 
 view SpanRow(span: Span, response: Int, scale: Int) {
