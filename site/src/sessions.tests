@@ -12,6 +12,34 @@ fn close_up(tab: BrowserTab) -> (Text, Text) {
   (tab.texts(css(".trace h2"))[0], tab.texts(css(".chain .figure"))[0])
 }
 
+test "the README's example of a plan of two cuts is just as it's shown" {
+  set_time_limit(120s)
+  tab = open_tab("/")
+  expect tab.texts(css(".percentiles div", showing: "Average"))[0].ends_with("449.1 ms")
+  expect tab.has_text(
+    css(".finding", showing: "Does the most work in the shop"),
+    "Recommender can save 0.2 ms",
+  )
+
+  expect tab.texts(css(".panel:has(.ranking) h2")) == ["Who it waits for"]
+  tab.click(css(".ranking button", showing: "Bank"))
+  expect (tab.value("Cut its time by"), saving(tab)) == ("50", "45.8 ms")
+  expect tab.texts(css(".shifts li")).has("Fraud +47.4 ms")
+
+  tab.click("Add to plan")
+  expect suggested(tab)[0] == "Fraud 43.7 ms"
+
+  tab.click("Fraud 43.7 ms")
+  tab.click("Add to plan")
+  expect tab.texts(css(".plan-total")) == ["The whole plan saves 89.5 ms per request."]
+  expect tab.texts(css(".plan :is(th, td):not(:last-child)")).chunks(5).map(row => row.join(" | "))
+    == [
+      "Service | Cut | Alone | Adds | 95th percentile",
+      "Bank | 50% | 45.8 ms | 45.8 ms | 645.3 ms",
+      "Fraud | 50% | 17.5 ms | 43.7 ms | 578.9 ms",
+    ]
+}
+
 test "a finding chooses a planned service at its planned cut, and forgets the cut being tried" {
   set_time_limit(120s)
   tab = open_tab("/")
