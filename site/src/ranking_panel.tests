@@ -1,7 +1,7 @@
 import random
 import test_tabs { BrowserTab, css, open_tab }
 import ./model { joint_figures, mean_text, sides, time_of, timed }
-import ./page_readings { ranked_names, ranked_total }
+import ./page_readings { ranked, ranked_names, ranked_total }
 import ./page_steps { choose_release }
 import ./recordings { taking_at_least }
 import ./replays { Speedup }
@@ -19,9 +19,9 @@ test "a brush ranks the services by the chains of just the brushed requests" {
   order = Service.all.sorted_by(service => -time_of(blames, service))
 
   expect ranked_names(tab) == order.map(service => "{service.label}")
-  expect tab.texts(css(".ranking tr:not(.total) td:nth-child(2)"))
+  expect order.map(service => ranked(tab, service).waited)
     == order.map(service => mean_text(time_of(blames, service), slow.size))
-  expect tab.texts(css(".ranking tr:not(.total) td:nth-child(4)")) == order.map(service => {
+  expect order.map(service => ranked(tab, service).can_save) == order.map(service => {
     instant = Speedup { service, cut: 100 }
     mean_text(
       slow.sum(request => request.trace.duration - timed(request.trace, instant).end),
@@ -73,8 +73,8 @@ test "a click on a column puts the largest first, and another reverses that" {
 
 const headings: List<Text> = ["Waited", "Work", "Can save"]
 
-fn figures_under(tab: BrowserTab, column: Int) -> List<F64> {
-  tab.texts(css(".ranking tr:not(.total) td:nth-child({column + 2})"))
+fn figures_under(tab: BrowserTab, heading: Str) -> List<F64> {
+  tab.texts(css(".ranking tr:not(.total) td[data-label='{heading}']"))
     .map(text => text.replace(" ms", "").to_float() else panic("a figure is a number of ms"))
 }
 
@@ -95,7 +95,7 @@ test "by mouse or keys, any new column has the largest first, and the same one i
     sorted_column = column
     if rng.chance(0.2) { choose_release(tab, cards[rng.below(cards.size)]) }
 
-    shown = figures_under(tab, column)
+    shown = figures_under(tab, headings[column])
     expect shown.size == 14
     expect last_rows(tab) == total_names
     expect shown == if is_descending { shown.sorted().reversed() } else { shown.sorted() }
@@ -112,7 +112,7 @@ test "with Shift, a second column settles ties, and has the largest first too" {
 
   // These requests wait for none of the three.
   tab.press_in("Work", "shift+enter")
-  expect figures_under(tab, 0)[11..] == [0.0, 0.0, 0.0]
+  expect figures_under(tab, "Waited")[11..] == [0.0, 0.0, 0.0]
   expect ranked_names(tab)[11..] == ["Recommender", "Email", "Inventory"]
   expect last_rows(tab) == total_names
   tab.press_in("Work", "shift+enter")
@@ -181,7 +181,9 @@ test "a total's “Can save” is a replay with all of its services cut, and not
     == exact.map(total => mean_text(total, slow.size))
 
   // These requests tell the two apart.
-  expect F64(exact[2] + exact[5]) / F64(10 * slow.size) > figures_under(tab, 2).sum() + 10.0
+  [_, _, shop_can_save, _, _, outside_can_save] = exact else panic("each total has three figures")
+  expect F64(shop_can_save + outside_can_save) / F64(10 * slow.size)
+    > figures_under(tab, "Can save").sum() + 10.0
 }
 
 test "the totals stay last in either direction, and can't be chosen" {

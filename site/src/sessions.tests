@@ -89,7 +89,8 @@ test "the slow tail goes by the whole release as recorded, whatever is brushed o
   tab.click("Move Fraud down")
   expect tab.texts(css(".plan .service-name")) == ["Database", "Bank", "Fraud"]
   expect (tab.texts(adds), plan_total(tab)) == (["78.6 ms", "76.6 ms", "33.6 ms"], ["188.8 ms"])
-  expect tab.texts(css(".plan td:nth-child(5)")) == ["890.0 ms", "890.0 ms", "809.0 ms"]
+  expect tab.texts(css(".plan td[data-label='95th percentile']"))
+    == ["890.0 ms", "890.0 ms", "809.0 ms"]
 }
 
 test "the sort, the measure and the close-up's place outlast an empty selection and new traffic" {
