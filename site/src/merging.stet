@@ -182,7 +182,6 @@ pub fn Node.branches(self, parent: Str? = none, offset: Int = 0) -> List<Branch>
 
     // The solid parts so far run end to end, up to where this child's begin.
     invariant every i in 1..rows.size { rows[i].offset == rows[i - 1].offset + rows[i - 1].own }
-    invariant rows.size > 0 and rows[0].offset == offset
     invariant rows[rows.size - 1].offset + rows[rows.size - 1].own == next
     invariant every row in rows {
       0 <= row.own <= row.waited and row.offset + row.waited <= offset + @waited

@@ -37,6 +37,8 @@ fn Visit.new(take rng: random.Rng, release: Release) -> Visit {
 }
 
 fn Visit.place_order(edit self) -> Call {
+  claim result.operation == :place_order
+
   Call(:place_order, [
     @work(7.0),
     :wait([@query(:load_cart, 14.0)]),
