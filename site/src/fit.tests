@@ -125,7 +125,10 @@ test "a plan of all fourteen services shows every name, figure and button whole"
     (Pointer.finger, Selection.over_a_second),
   )
   tab = open_with_full_plan(pointer, selection)
-  if selection == :over_a_second { expect tab.has_text(css(".plan td[data-label='95th percentile']"), "1,") }
+  if selection == :over_a_second {
+    expect tab.has_text(css(".plan td[data-label='95th percentile']"), "1,")
+  }
+
   expect misfit_widths(
     tab,
     _ => has_whole_plan(tab) and has_whole_buttons(tab, button_side(pointer)),
