@@ -31,5 +31,8 @@ pub view CallRows(calls: List<CallRow>, edit folded: List<Text>, label: Str, cal
   </tree_view.Rows>
 }
 
+// Goes around a tree's rows and any lines above them, so that they all have the same columns.
+pub view CallTree(children: view(), ...div) {<div class="call-tree" ...>children()</div>}
+
 // Lays out a name, a `track` of bars and two `figure`s, for a call or for a line above the calls.
 pub view CallLine(children: view(), ...span) {<span class="call-line" ...>children()</span>}

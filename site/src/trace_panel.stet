@@ -1,5 +1,5 @@
 // One of the selected requests, drawn against the clock with its critical chain picked out.
-import ./call_rows { CallLine, CallRow, CallRows }
+import ./call_rows { CallLine, CallRow, CallRows, CallTree }
 import ./chain_line { ChainLine }
 import ./dashboard
 import ./figures { ms, share }
@@ -65,7 +65,7 @@ view Waterfall(recorded: Call) {
   // The scale is the recorded trace's, so that a replay is seen to get shorter.
   live scale = timeline(recorded).map(span => span.start + span.duration).max() else 0
 
-  <div class="waterfall">
+  <CallTree class="waterfall">
     <ChainLine id="recorded-chain" label="Chain as recorded" trace={recorded} scale={@scale}/>
     if dashboard.is_replaying {
       <ChainLine id="replayed-chain" label={dashboard.cuts.words()} trace={@shown} scale={@scale}/>
@@ -75,7 +75,7 @@ view Waterfall(recorded: Call) {
         <SpanRow span={@spans[at]} response={@shown.duration} scale={@scale}/>
       }
     </CallRows>
-  </div>
+  </CallTree>
   <Sum trace={@shown}/>
 }
 

@@ -20,6 +20,7 @@
 
 /* On a phone a name needs the whole first line, so the figures go beside the bars. */
 @container (width < 23rem) {
+  .merged { --name-width: 0px }
   .call { grid-column: 1 / -1 }
-  .merged .branch .track { order: 0; grid-column: auto; width: var(--beside-figures) }
+  .merged .branch .track { order: 0; grid-column: auto; width: calc(100cqw - var(--all-but-bars)) }
 }

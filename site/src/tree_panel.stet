@@ -1,5 +1,5 @@
 // The selected requests' traces, merged into one call tree.
-import ./call_rows { CallLine, CallRow, CallRows }
+import ./call_rows { CallLine, CallRow, CallRows, CallTree }
 import ./dashboard
 import ./figures { calls_per_request, ms, share }
 import ./histograms { average }
@@ -27,7 +27,7 @@ pub view TreePanel() {
         "A count such as ×2.0 is the calls per request."
       </p>
     </hgroup>
-    <div class="merged">
+    <CallTree class="merged">
       <CallLine class="branch headings" aria-hidden="true">
         <span>"Call"</span>
         <span class="track"></span>
@@ -38,7 +38,7 @@ pub view TreePanel() {
         view call_row(at) { <BranchRow branch={@branches[at]}/> }
       </CallRows>
       if @branches.is_empty() { <p class="empty">"No requests are selected."</p> }
-    </div>
+    </CallTree>
   </section>
 }
 
